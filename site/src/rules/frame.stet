@@ -1,0 +1,105 @@
+// The outlines that a knot can fill.
+import ./lattice { Point }
+
+// In a plan, `o` is a dot, and `c` is a dot of the pen in which the calf's line starts.
+//
+// Every plan has a dot at its very middle. A single line with a half turn's symmetry has to wind
+// round the middle an odd number of times, and round a hole it could only wind an even number.
+const endless_plan: List<Text> = [
+  "ooooo",
+  "oocoo",
+  "occco",
+  "oocoo",
+  "ooooo",
+]
+
+const rug_plan: List<Text> = [
+  "ooooooo",
+  "ooooooo",
+  "ooocooo",
+  "oocccoo",
+  "ooocooo",
+  "ooooooo",
+  "ooooooo",
+]
+
+const winds_plan: List<Text> = [
+  "...ooo...",
+  "...ooo...",
+  "..ooooo..",
+  "oooocoooo",
+  "ooocccooo",
+  "oooocoooo",
+  "..ooooo..",
+  "...ooo...",
+  "...ooo...",
+]
+
+const corral_plan: List<Text> = [
+  "ooooooooo",
+  "ooooooooo",
+  "oo..o..oo",
+  "oo.ccc.oo",
+  "ooocccooo",
+  "oo.ccc.oo",
+  "oo..o..oo",
+  "ooooooooo",
+  "ooooooooo",
+]
+
+const roof_plan: List<Text> = [
+  "...ooooo...",
+  ".ooooooooo.",
+  ".ooooooooo.",
+  "ooo..o..ooo",
+  "ooo.ccc.ooo",
+  "oooocccoooo",
+  "ooo.ccc.ooo",
+  "ooo..o..ooo",
+  ".ooooooooo.",
+  ".ooooooooo.",
+  "...ooooo...",
+]
+
+pub table Frame | title: Str     | plan: [Text] {
+  endless       | "Endless knot" | endless_plan
+  rug           | "Felt rug"     | rug_plan
+  winds         | "Four winds"   | winds_plan
+  corral        | "Corral"       | corral_plan
+  roof          | "Roof ring"    | roof_plan
+}
+
+// How far the outermost junctions are from the middle.
+pub fn Frame.reach(self) -> Int { @plan.size }
+
+fn Frame.mark_at(self, dot: Point) -> u8? {
+  reach = @reach()
+  if not (-reach < dot.x < reach and -reach < dot.y < reach) { return none }
+  @plan[(dot.y + reach) / 2][(dot.x + reach) / 2]
+}
+
+pub fn Frame.has_dot(self, dot: Point) -> Bool { @mark_at(dot) is some('o' | 'c') }
+pub fn Frame.is_in_pen(self, dot: Point) -> Bool { @mark_at(dot) is some('c') }
+
+// A junction can be bowed if it has a dot on both sides. The others are on the frame's edge.
+pub fn Frame.can_bow(self, at: Point) -> Bool {
+  reach = @reach()
+  if not (-reach < at.x < reach and -reach < at.y < reach and at.is_junction()) { return false }
+  (first, second) = at.dots_beside()
+  @has_dot(first) and @has_dot(second)
+}
+
+pub fn Frame.dots(self) -> List<Point> { @points(spacing: 2).filter(dot => @has_dot(dot)) }
+
+// The junctions that can be bowed, in reading order.
+pub fn Frame.junctions(self) -> List<Point> { @points(spacing: 1).filter(point => @can_bow(point)) }
+
+fn Frame.points(self, spacing: Int) -> List<Point> {
+  reach = @reach()
+  var points = List<Point>()
+  for y in (1 - reach)..reach by spacing {
+    for x in (1 - reach)..reach by spacing { points.push(Point { x, y }) }
+  }
+
+  points
+}
