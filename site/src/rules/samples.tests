@@ -1,0 +1,22 @@
+// Knots and strokes for the other tests to use.
+import ./frame { Frame }
+import ./knot { Direction, Knot, Stroke }
+import ./lattice { Point }
+import ./symmetry { Symmetry }
+
+pub fn across(x: Int, y: Int) -> Stroke { Stroke { at: Point { x, y }, direction: :across } }
+pub fn down(x: Int, y: Int) -> Stroke { Stroke { at: Point { x, y }, direction: :down } }
+
+// A generated point would nearly always miss the knot, so this picks among its junctions.
+pub data Pick { junction: u8, direction: Direction }
+
+pub fn Pick.stroke_in(self, frame: Frame) -> Stroke {
+  junctions = frame.junctions()
+  Stroke { at: junctions[Int(@junction) % junctions.size], direction: @direction }
+}
+
+pub data Tangle { frame: Frame, symmetry: Symmetry, picks: List<Pick> }
+
+pub fn Tangle.knot(self) -> Knot {
+  Knot(@frame, @symmetry).after(@picks.map(pick => pick.stroke_in(@frame)))
+}
