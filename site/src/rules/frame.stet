@@ -1,5 +1,5 @@
 // The outlines that a knot can fill.
-import ./lattice { Point }
+import ./lattice { Point, Step }
 
 // In a plan, `o` is a dot, and `c` is a dot of the pen in which the calf's line starts.
 //
@@ -90,6 +90,9 @@ pub fn Frame.can_bow(self, at: Point) -> Bool {
 }
 
 pub fn Frame.dots(self) -> List<Point> { @points(spacing: 2).filter(dot => @has_dot(dot)) }
+
+// Every piece of line in the frame, in one of its two directions.
+pub fn Frame.steps(self) -> List<Step> { @dots().flat_map(lattice.steps_round) }
 
 // The junctions that can be bowed, in reading order.
 pub fn Frame.junctions(self) -> List<Point> { @points(spacing: 1).filter(point => @can_bow(point)) }

@@ -30,7 +30,7 @@ test "a stroke on the edge or on a dot changes nothing" {
 
 test "a line's mirror image or turned copy is a line too" (tangle: Tangle) {
   knot = tangle.knot()
-  for step in knot.frame.dots().flat_map(lattice.steps_round) {
+  for step in knot.frame.steps() {
     (to, onward) = (step.to, knot.step_after(step).to)
     for way in 0..2 {
       image = step_between(moved(knot.symmetry, way, step.from()), moved(knot.symmetry, way, to))
