@@ -1,15 +1,16 @@
 // The outlines that a knot can fill.
 import ./lattice { Point, Step }
 
-// In a plan, `o` is a dot, and `c` is a dot of the pen in which the calf's line starts.
+// In a plan, `o` is a dot, and `c` is a dot of the pen in which the calf's line starts. A `.` is
+// outside the frame, and a space is a window in it.
 //
 // Every plan has a dot at its very middle. A single line with a half turn's symmetry has to wind
 // round the middle an odd number of times, and round a hole it could only wind an even number.
 const endless_plan: List<Text> = [
   "ooooo",
+  "ooooo",
   "oocoo",
-  "occco",
-  "oocoo",
+  "ooooo",
   "ooooo",
 ]
 
@@ -38,11 +39,11 @@ const winds_plan: List<Text> = [
 const corral_plan: List<Text> = [
   "ooooooooo",
   "ooooooooo",
-  "oo..o..oo",
-  "oo.ccc.oo",
+  "oo  o  oo",
+  "oo ccc oo",
   "ooocccooo",
-  "oo.ccc.oo",
-  "oo..o..oo",
+  "oo ccc oo",
+  "oo  o  oo",
   "ooooooooo",
   "ooooooooo",
 ]
@@ -51,22 +52,23 @@ const roof_plan: List<Text> = [
   "...ooooo...",
   ".ooooooooo.",
   ".ooooooooo.",
-  "ooo..o..ooo",
-  "ooo.ccc.ooo",
+  "ooo  o  ooo",
+  "ooo ccc ooo",
   "oooocccoooo",
-  "ooo.ccc.ooo",
-  "ooo..o..ooo",
+  "ooo ccc ooo",
+  "ooo  o  ooo",
   ".ooooooooo.",
   ".ooooooooo.",
   "...ooooo...",
 ]
 
-pub table Frame | title: Str     | plan: [Text] {
-  endless       | "Endless knot" | endless_plan
-  rug           | "Felt rug"     | rug_plan
-  winds         | "Four winds"   | winds_plan
-  corral        | "Corral"       | corral_plan
-  roof          | "Roof ring"    | roof_plan
+// `stray_sets` is about how many sets of twin strays a starting knot has, and so how hard it is.
+pub table Frame | title: Str     | plan: [Text] | stray_sets: Int {
+  endless       | "Endless knot" | endless_plan | 0
+  rug           | "Felt rug"     | rug_plan     | 1
+  winds         | "Four winds"   | winds_plan   | 2
+  corral        | "Corral"       | corral_plan  | 2
+  roof          | "Roof ring"    | roof_plan    | 3
 }
 
 // How far the outermost junctions are from the middle.
@@ -87,6 +89,17 @@ pub fn Frame.can_bow(self, at: Point) -> Bool {
   if not (-reach < at.x < reach and -reach < at.y < reach and at.is_junction()) { return false }
   (first, second) = at.dots_beside()
   @has_dot(first) and @has_dot(second)
+}
+
+// Whether a junction is on the outer edge, as opposed to the edge of a window.
+pub fn Frame.is_on_rim(self, at: Point) -> Bool {
+  (first, second) = at.dots_beside()
+  [first, second].any(dot => @mark_at(dot) is none | some('.'))
+}
+
+pub fn Frame.is_on_pen_fence(self, at: Point) -> Bool {
+  (first, second) = at.dots_beside()
+  @is_in_pen(first) != @is_in_pen(second)
 }
 
 pub fn Frame.dots(self) -> List<Point> { @points(spacing: 2).filter(dot => @has_dot(dot)) }

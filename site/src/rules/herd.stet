@@ -21,6 +21,12 @@ pub fn Herd.line_count(self) -> Int {
   @strays.size + (if @calf is none { 1 } else { 2 })
 }
 
+pub fn Herd.lines(self) -> List<Line> {
+  var lines: List<Line> = [@mother]
+  if @calf is some(calf) { lines.push(calf) }
+  lines + @strays
+}
+
 pub fn Herd.of(knot: Knot) -> Herd {
   // The count is 1 just when the mother's line takes in the calf's and every other piece.
   claim (result.calf is none) == result.mother.has(calf_step)
@@ -60,3 +66,10 @@ fn mark(edit seen: Set<Step>, line: Line) {
 }
 
 pub fn is_one_line(knot: Knot) -> Bool { Herd.of(knot).line_count() == 1 }
+
+// Roughly how many strokes a knot still needs. The count of lines is a worse guide, since a good
+// stroke may turn two lines into two twins, or only mend a gap across a mirror.
+pub fn work_left(knot: Knot) -> Int {
+  families = Set.of(Herd.of(knot).lines().map(line => line.family(knot.symmetry)))
+  families.size - 1 + knot.gaps_across_mirrors().size
+}

@@ -1,11 +1,5 @@
 import ./samples { Tangle, across, down }
 
-fn Herd.lines(self) -> List<Line> {
-  var lines: List<Line> = [@mother]
-  if @calf is some(calf) { lines.push(calf) }
-  lines + @strays
-}
-
 // A plain plait of n by n dots is made of n lines.
 expect Herd.of(Knot(:endless, :mirror)).line_count() == 5
 expect Herd.of(Knot(:rug, :mirror)).line_count() == 7

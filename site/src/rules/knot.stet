@@ -61,6 +61,19 @@ pub fn Knot.after(self, strokes: [Stroke]) -> Knot {
   knot
 }
 
+// Every stroke that can be made, counting twins once.
+pub fn Knot.strokes(self) -> List<Stroke> {
+  @frame.junctions()
+    .filter(at => @symmetry.eldest(at) == at)
+    .flat_map(at => Direction.all.map(direction => Stroke { at, direction }))
+}
+
+// A single line can cut straight through a mirror only twice, and it does both at the rim. So a
+// knot can't be one line while any of these gaps is left.
+pub fn Knot.gaps_across_mirrors(self) -> List<Point> {
+  @frame.junctions().filter(at => @symmetry.is_on_mirror(at) and @join_at(at) == at.fence())
+}
+
 // A stroke rejoins its junction and all of that one's twins, and no others.
 pub proof fn just_the_twins_change(knot: Knot, stroke: Stroke, at: Point) {
   require knot.frame.can_bow(stroke.at) and knot.frame.can_bow(at)

@@ -1,6 +1,7 @@
 // One closed line of a knot, and the proof that it goes over and under by turns.
 import ./knot { Knot }
-import ./lattice { Join, Step }
+import ./lattice { Join, Point, Step }
+import ./symmetry { Symmetry }
 
 // What a line does at a junction.
 pub type Move = over | under | turn
@@ -44,6 +45,18 @@ pub fn Line.takes(self, step: Step) -> Bool { @visits.any(visit => visit.step ==
 
 // Whether the line runs along this step, in either direction.
 pub fn Line.has(self, step: Step) -> Bool { @takes(step) or @takes(step.reversed()) }
+
+// A name that a line shares with its twins, and with no other line of the knot.
+pub fn Line.family(self, symmetry: Symmetry) -> (Int, Int) {
+  names = @visits.map(visit => {
+    // The sum of a piece's two ends is the same whichever way it's walked.
+    (from, to) = (visit.step.from(), visit.step.to)
+    eldest = symmetry.eldest(Point { x: from.x + to.x, y: from.y + to.y })
+    (eldest.x, eldest.y)
+  })
+
+  names.min() else panic("a line is never empty")
+}
 
 spec fn Line.only_turns(self, from: Int, to: Int) -> Bool {
   every i in from..to { 0 <= i < @visits.size and @visits[i].move() == :turn }

@@ -43,6 +43,14 @@ pub spec fn Symmetry.are_twins(self, a: Point, b: Point) -> Bool {
   }
 }
 
+pub fn Symmetry.is_on_mirror(self, at: Point) -> Bool {
+  match self {
+    :mirror => at.x == 0
+    :mirrors => at.x == 0 or at.y == 0
+    :half_turn | :quarter_turn => false
+  }
+}
+
 // The one twin that stands for them all.
 pub fn Symmetry.eldest(self, at: Point) -> Point {
   (x, y) = (at.x, at.y)

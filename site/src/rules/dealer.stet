@@ -1,0 +1,49 @@
+// Searches for a puzzle: a starting knot, a way through it, and the cousin's slightly longer way.
+import random { Rng }
+import ./frame { Frame }
+import ./herd { Herd, work_left }
+import ./knot { Knot, Stroke }
+import ./puzzle { Puzzle }
+import ./sketch { looks_the_part, sketch }
+import ./symmetry { Symmetry }
+
+// The same seed always gives the same puzzle.
+pub fn deal(frame: Frame, symmetry: Symmetry, seed: Int) -> Puzzle {
+  claim result.start.frame == frame and result.start.symmetry == symmetry
+
+  var rng = random.new(seed)
+  loop {
+    start = sketch(frame, symmetry, edit rng)
+    if puzzle_from(start, edit rng) is some(found) { return found }
+  }
+}
+
+fn puzzle_from(start: Knot, edit rng: Rng) -> Puzzle? {
+  if not looks_the_part(start) { return none }
+  shortcut = try finish(start, [], edit rng)
+
+  // The cousin is quick but vain, and opens with a stroke that's only for looks.
+  at_first = work_left(start)
+  flourish = try find_stroke(start, [], edit rng, work => work == at_first)
+  cousin_strokes = try finish(start, [flourish], edit rng)
+  if cousin_strokes.size != shortcut.size + 1 { return none }
+  Puzzle.checked(start, cousin_strokes, shortcut)
+}
+
+// Adds strokes that each leave less work, until there's none. Gives none if it gets stuck.
+fn finish(start: Knot, opening: [Stroke], edit rng: Rng) -> List<Stroke>? {
+  var strokes: List<Stroke> = opening
+  loop {
+    so_far = work_left(start.after(strokes))
+    if so_far == 0 { return strokes }
+    strokes.push(try find_stroke(start, strokes, edit rng, work => work < so_far))
+  }
+}
+
+// A stroke to follow those already made, at a fresh junction, that leaves a wanted amount of work.
+fn find_stroke(start: Knot, made: [Stroke], edit rng: Rng, is_wanted: fn(Int) -> Bool) -> Stroke? {
+  knot = start.after(made)
+  var choices = knot.strokes().filter(stroke => not made.any(other => other.at == stroke.at))
+  rng.shuffle(edit choices)
+  choices.first_where(stroke => is_wanted(work_left(knot.after([stroke]))))
+}

@@ -1,0 +1,28 @@
+import ./samples { across }
+
+test "every frame and symmetry deals the knot that the story tells of" {
+  set_time_limit(120s)
+  (frame, symmetry, seed) = (each(Frame.all), each(Symmetry.all), each(0..3))
+  dealt = deal(frame, symmetry, seed)
+  herd = Herd.of(dealt.start)
+  calf = herd.calf else panic("the calf starts apart")
+  expect frame.steps().all(step => calf.has(step) == frame.is_in_pen(step.dot()))
+  rim = frame.steps().filter(step => frame.is_on_rim(step.to))
+  expect 3 * rim.count(step => herd.mother.has(step)) >= 2 * rim.size
+  expect not herd.strays.is_empty()
+
+  // The cousin doesn't go on counting after she has finished.
+  for shown in 0..dealt.cousin_score() {
+    expect Herd.of(dealt.cousin_slate(shown)).line_count() > 1
+  }
+}
+
+test "a boast that isn't a solution, or that can't be beaten, is refused" {
+  dealt = deal(:rug, :mirrors, 1)
+  (start, cousin, shortcut) = (dealt.start, dealt.cousin_strokes, dealt.shortcut)
+  expect Puzzle.checked(start, cousin, shortcut) == dealt
+  expect Puzzle.checked(start, cousin, shortcut[1..]) is none
+  expect Puzzle.checked(start, cousin + cousin, shortcut) is none
+  expect Puzzle.checked(start, cousin + [across(0, 0)], shortcut) is none
+  expect Puzzle.checked(start, shortcut, shortcut) is none
+}
