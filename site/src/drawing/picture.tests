@@ -12,7 +12,7 @@ test "a fenced calf is a white ring round the middle of the slate" {
   calf = marks_of(Knot(:rug, :quarter_turn).bowed(across(0, 1)))[1]
   expect calf.chalk == :white
   corners = read_strands(calf.path).flat_map(strand => strand.points.map(point => point.svg()))
-  expect corners == ["300.0,280.1", "319.9,300.0", "300.0,319.9", "280.1,300.0", "300.0,280.1"]
+  expect corners == ["300.0,280.0", "320.0,300.0", "300.0,320.0", "280.0,300.0", "300.0,280.0"]
 }
 
 test "twins share a color, and other lines don't" {
@@ -24,7 +24,7 @@ test "twins share a color, and other lines don't" {
 }
 
 test "a finished knot is one path in both colors" {
-  dealt = deal(:endless, :mirror, 1)
+  dealt = deal(:amulet, :mirror, 1)
   [outer, core] = marks_of(dealt.start.after(dealt.shortcut)) else panic("two marks")
   expect (outer.chalk, core.chalk) == (:ochre, :white)
   expect outer.path == core.path and core.width < outer.width

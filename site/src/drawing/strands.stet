@@ -43,8 +43,8 @@ fn curve_between(visit: Visit, next: Visit, layout: Layout) -> Curve {
   chord = (end - start).length()
   var curve = Curve {
     start,
-    pull_start: start + tangent(visit).turned(layout.tilt) * (chord * handle_share),
-    pull_end: end - tangent(next).turned(layout.tilt) * (chord * handle_share),
+    pull_start: start + tangent(visit) * (chord * handle_share),
+    pull_end: end - tangent(next) * (chord * handle_share),
     end,
   }
 

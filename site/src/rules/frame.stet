@@ -6,7 +6,7 @@ import ./lattice { Point, Step }
 //
 // Every plan has a dot at its very middle. A single line with a half turn's symmetry has to wind
 // round the middle an odd number of times, and round a hole it could only wind an even number.
-const endless_plan: List<Text> = [
+const amulet_plan: List<Text> = [
   "ooooo",
   "ooooo",
   "oocoo",
@@ -63,12 +63,12 @@ const roof_plan: List<Text> = [
 ]
 
 // `stray_sets` is about how many sets of twin strays a starting knot has, and so how hard it is.
-pub table Frame | title: Str     | plan: [Text] | stray_sets: Int {
-  endless       | "Endless knot" | endless_plan | 0
-  rug           | "Felt rug"     | rug_plan     | 1
-  winds         | "Four winds"   | winds_plan   | 2
-  corral        | "Corral"       | corral_plan  | 2
-  roof          | "Roof ring"    | roof_plan    | 3
+pub table Frame | title: Str   | plan: [Text] | stray_sets: Int {
+  amulet        | "Amulet"     | amulet_plan  | 0
+  rug           | "Felt rug"   | rug_plan     | 1
+  winds         | "Four winds" | winds_plan   | 2
+  corral        | "Corral"     | corral_plan  | 2
+  roof          | "Roof ring"  | roof_plan    | 3
 }
 
 // How far the outermost junctions are from the middle.

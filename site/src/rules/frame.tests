@@ -1,5 +1,5 @@
 // A square of n by n dots has 2n(n - 1) places between two of them.
-expect Frame.endless.dots().size == 25 and Frame.endless.junctions().size == 40
+expect Frame.amulet.dots().size == 25 and Frame.amulet.junctions().size == 40
 expect Frame.rug.dots().size == 49 and Frame.rug.junctions().size == 84
 expect Frame.corral.dots().size == 81 - 12
 

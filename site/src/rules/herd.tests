@@ -1,7 +1,7 @@
 import ./samples { Tangle, across, down }
 
 // A plain plait of n by n dots is made of n lines.
-expect Herd.of(Knot(:endless, :mirror)).line_count() == 5
+expect Herd.of(Knot(:amulet, :mirror)).line_count() == 5
 expect Herd.of(Knot(:rug, :mirror)).line_count() == 7
 
 test "fencing the middle dot leaves the calf a ring of four steps" {

@@ -16,7 +16,7 @@ pub fn sketch(frame: Frame, symmetry: Symmetry, edit rng: Rng) -> Knot {
 
   free = plait.strokes().filter(stroke => not frame.is_on_pen_fence(stroke.at))
 
-  var knot = plait.after(fence + rng.sample(free, free.size / 8))
+  var knot = plait.after(fence + rng.sample(free, free.size / 10))
   var flaws = flaws_of(knot)
   for _ in 0..touch_ups {
     trial = knot.after(rng.sample(free, 1))
@@ -54,5 +54,5 @@ fn trespasses(frame: Frame, herd: Herd) -> Int {
 
 fn excess_gaps(knot: Knot) -> Int {
   free = knot.frame.junctions().filter(at => not knot.frame.is_on_pen_fence(at))
-  max(free.count(at => knot.join_at(at) != :crossed) - free.size / 3, 0)
+  max(free.count(at => knot.join_at(at) != :crossed) - free.size / 4, 0)
 }
