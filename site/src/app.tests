@@ -1,11 +1,69 @@
 import test_tabs { css, open_tab }
-import ./drawing/reading { count_woven_lines }
+import ./playing { attributes, lines_drawn, paths, swipe, swipe_all, tally, winning_strokes }
+import ./rules/samples { across, down }
 
-test "the page opens on a woven knot of seven lines" with test_tabs {
+with test_tabs
+
+test "the page opens on a woven knot of seven lines" {
   tab = open_tab("/")
-  paths = List.filled_by(tab.count(css("#drawing-0 path")), i => {
-    tab.attribute(css("#drawing-0 path:nth-child({i + 1})"), "d") else ""
-  })
+  expect lines_drawn(tab) == 7 and tally(tab) == "7 0 4"
+}
 
-  expect count_woven_lines(paths.join(""), :rug) == 7
+test "the drawing and the tally follow each swipe" {
+  tab = open_tab("/")
+  for i, lines in [9, 5, 1] {
+    swipe(tab, winning_strokes[i])
+    expect lines_drawn(tab) == lines and tally(tab) == "{lines} {i + 1} 4"
+  }
+}
+
+test "a swipe shows what it will do to each twin, and Escape calls it off" {
+  tab = open_tab("/")
+  tab.point_at(css("#bowing"), 320.0, 220.0)
+  tab.pointer_down()
+  tab.point_at(css("#bowing"), 370.0, 220.0)
+  expect attributes(tab, ".ring", "transform")
+    == ["340 220", "380 340", "260 380", "220 260"].map(spot => "translate({spot}) scale(40)")
+  expect tab.count(css(".ring:nth-child(odd) .level, .ring:nth-child(even) .upright")) == 4
+  tab.press("escape")
+  tab.pointer_up()
+  expect tally(tab) == "7 0 4"
+}
+
+test "an interrupted touch is no stroke, and a second finger doesn't steer the bow" {
+  tab = open_tab("/")
+  slate = css("#bowing")
+  tab.finger_down(slate, 320.0, 220.0)
+  tab.finger_move(slate, 370.0, 220.0)
+  tab.cancel_touch()
+  expect tally(tab) == "7 0 4" and tab.count(css(".bow")) == 0
+
+  tab.finger_down(slate, 320.0, 220.0)
+  tab.finger_move(slate, 370.0, 220.0)
+  tab.finger_down(slate, 400.0, 300.0, finger: 2)
+  tab.finger_move(slate, 440.0, 300.0, finger: 2)
+  tab.finger_up(finger: 2)
+  expect tally(tab) == "7 0 4" and tab.count(css(".bow")) == 1
+  tab.finger_up()
+  expect tally(tab) == "3 1 4"
+}
+
+test "a tap and a button, or the keys, make the same stroke as a swipe" {
+  swiped = open_tab("/", browser: "swipe")
+  swipe(swiped, down(1, -2))
+
+  tapped = open_tab("/", browser: "tap")
+  tapped.finger_down(css("#bowing"), 345.0, 215.0)
+  tapped.finger_up()
+  expect tally(tapped) == "7 0 4"
+  tapped.click("Bow down")
+  expect paths(tapped) == paths(swiped)
+
+  typed = open_tab("/", browser: "keys")
+  for key in ["d", "up", "up"] { typed.press_in(css(".face"), key) }
+  typed.key_down("d")
+  typed.key_repeat("d")
+  typed.key_up("d")
+  expect paths(typed) == paths(swiped) and tally(typed) == "3 1 4"
+  expect typed.texts(css("#choice")) == ["Crossing in row 5, column 8"]
 }

@@ -1,0 +1,28 @@
+main {
+  display: grid;
+  grid-template:
+    "header work aside" auto
+    "camels work aside" 1fr
+    "shelf shelf shelf" auto
+    / minmax(16rem, 24rem) min(clamp(28rem, 100dvh - 11.5rem, 50rem), 47vw) minmax(15rem, 19rem);
+  gap: 1rem clamp(1rem, 2vw, 2.5rem);
+  justify-content: center;
+}
+
+header { grid-area: header }
+.camels { grid-area: camels }
+.work { grid-area: work }
+
+h1 { color: var(--red); font-size: 2.9rem; line-height: 1; letter-spacing: -0.02em }
+h1 span { display: block; color: var(--ink); font-size: 0.68em; font-style: italic; font-weight: 400 }
+header p { margin-top: 0.75rem; color: var(--soft-ink); font-size: 1.05rem; line-height: 1.45 }
+
+b { padding: 0 0.35em; border-radius: 4px; background: #252d31 }
+.ochre { color: #e9a93f }
+.white { color: #f8f4e8 }
+
+.tally { display: grid; grid-template-columns: repeat(3, 1fr); margin: 0.75rem 0; text-align: center }
+.tally div { display: flex; flex-direction: column-reverse }
+.tally div + div { border-left: 1px solid var(--seam) }
+.tally dt { color: var(--soft-ink); font-size: 0.95rem; font-weight: 400 }
+.tally dd { margin: 0; font-size: 2.1rem; font-weight: 700; line-height: 1.1; font-variant-numeric: lining-nums }

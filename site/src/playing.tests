@@ -1,0 +1,42 @@
+// Steps and questions that the page's tests share.
+import test_tabs { BrowserTab, css }
+import ./drawing/layout { Layout }
+import ./drawing/reading { count_woven_lines }
+import ./rules/frame { Frame }
+import ./rules/knot { Stroke }
+import ./rules/samples { across, down }
+
+// These solve the first knot in one stroke fewer than the cousin, by way of 9 lines and then 5.
+pub const winning_strokes: List<Stroke> = [across(3, 0), across(4, 1), down(5, 4)]
+
+pub fn swipe(tab: BrowserTab, stroke: Stroke, frame: Frame = :rug) {
+  spot = Layout.of(frame).place_point(stroke.at)
+  (dx, dy) = if stroke.direction == :across { (20.0, 0.0) } else { (0.0, 20.0) }
+  tab.point_at(css("#bowing"), spot.x - dx, spot.y - dy)
+  tab.pointer_down()
+  tab.point_at(css("#bowing"), spot.x + dx, spot.y + dy)
+  tab.pointer_up()
+}
+
+pub fn swipe_all(tab: BrowserTab, strokes: [Stroke]) {
+  for stroke in strokes { swipe(tab, stroke) }
+}
+
+// The lines, the player's strokes and the cousin's.
+pub fn tally(tab: BrowserTab) -> Text { tab.texts(css(".tally dd")).join(" ") }
+
+// One attribute of each of some elements that are side by side.
+pub fn attributes(tab: BrowserTab, selector: Str, name: Str) -> List<Text> {
+  List.filled_by(tab.count(css(selector)), i => {
+    tab.attribute(css("{selector}:nth-child({i + 1})"), name) else panic("it has no such attribute")
+  })
+}
+
+pub fn paths(tab: BrowserTab, drawing: Int = 0) -> List<Text> {
+  attributes(tab, "#drawing-{drawing} path", "d")
+}
+
+// Counts a drawing's lines from its shapes alone, and checks that they go over and under by turns.
+pub fn lines_drawn(tab: BrowserTab, drawing: Int = 0, frame: Frame = :rug) -> Int {
+  count_woven_lines(Set.of(paths(tab, drawing)).keys().join(""), frame)
+}

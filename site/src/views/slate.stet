@@ -1,0 +1,144 @@
+// The player's slate, which takes strokes by a swipe, by a tap and a button, or by the keys.
+import icons { Icon }
+import widgets/shortcuts { Command }
+import ../drawing/aim { Swipe, junction_under, neighbor }
+import ../drawing/layout { slate_size }
+import ../drawing/vector { Vector }
+import ../game
+import ../rules/knot { Direction, Stroke }
+import ../rules/lattice { Join, Point }
+import ./chalk_drawing { ChalkDrawing }
+import ./guides { Bow, Guides, Rings }
+
+pub type SlateKey = move(dx: Int, dy: Int) | bow(Direction) | let_go
+
+pub const slate_keys: List<Command<SlateKey>> = [
+  Command { id: :move(-1, 0), label: "Choose a crossing to the left", keys: "left" },
+  Command { id: :move(1, 0), label: "Choose one to the right", keys: "right" },
+  Command { id: :move(0, -1), label: "Choose one above", keys: "up" },
+  Command { id: :move(0, 1), label: "Choose one below", keys: "down" },
+  Command { id: :bow(:across), label: "Bow across", keys: "a" },
+  Command { id: :bow(:down), label: "Bow down", keys: "d" },
+  Command { id: :let_go, label: "Lift the bow", keys: "escape" },
+]
+
+// Every frame has this junction, just above its middle.
+const first_choice = Point { x: 0, y: -1 }
+
+type Grip { pointer: Int, swipe: Swipe }
+
+table describe(join: Join) -> Str {
+  :crossed => "Crossing"
+  :level   => "Level gap"
+  :upright => "Upright gap"
+}
+
+fn spot_of(event: PointerEvent) -> Vector {
+  Vector { x: event.x, y: event.y } * (slate_size / event.width)
+}
+
+pub view Slate() {
+  var grip: Grip? = none
+  var hovered: Point? = none
+  var chosen: Point? = none
+  var listener = shortcuts.Listener()
+
+  live aimed = @grip?.swipe.stroke(game.knot.frame)
+
+  fn press(event: PointerEvent) {
+    if event.button != 0 or @grip is not none { return }
+    @grip = Grip { pointer: event.id, swipe: Swipe { from: spot_of(event), to: spot_of(event) } }
+  }
+
+  fn move(event: PointerEvent) {
+    if edit @grip is some(held) {
+      if held.pointer == event.id { held.swipe.to = spot_of(event) }
+    } else if not event.touch {
+      @hovered = junction_under(game.knot.frame, spot_of(event))
+    }
+  }
+
+  fn release(event: PointerEvent) {
+    if @grip?.pointer != event.id { return }
+    held = @grip.take() else return
+    swipe = Swipe { ..held.swipe, to: spot_of(event) }
+    @hovered = none
+    @chosen = if swipe.is_tap() { junction_under(game.knot.frame, swipe.to) } else { none }
+    if swipe.stroke(game.knot.frame) is some(stroke) { game.bow(stroke) }
+  }
+
+  fn bow_chosen(direction: Direction) {
+    if @chosen is some(at) { game.bow(Stroke { at, direction }) }
+  }
+
+  fn press_key(event: KeyEvent) {
+    command = @listener.press(event, slate_keys) else return
+    match command {
+      :move(dx, dy) => {
+        @chosen = @chosen.map(at => neighbor(game.knot.frame, at, dx, dy)) else first_choice
+      }
+      :bow(direction) => if not event.repeat { bow_chosen(direction) }
+      :let_go => (@grip, @chosen) = (none, none)
+    }
+  }
+
+  // A button that's let go in another window is never reported.
+  task drop_the_bow {
+    loop {
+      await Window.wait_for(["blur"])
+      @grip = none
+    }
+  }
+
+  <div class="slate" on.keydown={press_key(event)}>
+    <div
+      class="face"
+      tabindex="0"
+      role="application"
+      aria-label="Your slate. The arrow keys choose a crossing. A bows across it, and D bows down."
+    >
+      <ChalkDrawing
+        number={0}
+        knot={game.knot}
+        label="A knot of {game.line_count.with_noun("line", "lines")}"
+      />
+      <svg
+        id="bowing"
+        viewBox="0 0 {slate_size} {slate_size}"
+        aria-hidden="true"
+        on.pointerdown={press(event)}
+        on.pointermove={move(event)}
+        on.pointerup={release(event)}
+        on.pointercancel={if @grip?.pointer == event.id { @grip = none }}
+        on.pointerleave={@hovered = none}
+      >
+        <g class="guides"><Guides knot={game.knot}/></g>
+        if @grip is some(held) and not held.swipe.is_tap() {
+          if @aimed is some(stroke) {
+            <g><Rings knot={game.knot} at={stroke.at} direction={stroke.direction}/></g>
+          }
+          <Bow swipe={held.swipe}/>
+        } else {
+          if @hovered is some(at) { <g class="hovered"><Rings knot={game.knot} at={at}/></g> }
+          if @chosen is some(at) { <g class="chosen"><Rings knot={game.knot} at={at}/></g> }
+        }
+      </svg>
+    </div>
+    <div class="ledge">
+      if @chosen is none {
+        <p>"Swipe across a crossing, or tap one."</p>
+      } else {
+        <button on.click={bow_chosen(:across)}>
+          <Icon name={icons.move_horizontal}/>"Bow across"
+        </button>
+        <button on.click={bow_chosen(:down)}><Icon name={icons.move_vertical}/>"Bow down"</button>
+      }
+    </div>
+    <p id="choice" class="sr-only" aria-live="polite">
+      if @chosen is some(at) {
+        reach = game.knot.frame.reach()
+        "{describe(game.knot.join_at(at))} in row {at.y + reach}, column {at.x + reach}"
+      }
+    </p>
+  </div>
+}
