@@ -23,6 +23,8 @@ body {
 }
 
 main {
+  color: inherit;
+  background: none;
   max-width: 96rem;
   margin-inline: auto;
   padding: 1.5rem clamp(0.5rem, 2vw, 2rem) 3rem;

@@ -26,3 +26,5 @@ b { padding: 0 0.35em; border-radius: 4px; background: #252d31 }
 .tally div + div { border-left: 1px solid var(--seam) }
 .tally dt { color: var(--soft-ink); font-size: 0.95rem; font-weight: 400 }
 .tally dd { margin: 0; font-size: 2.1rem; font-weight: 700; line-height: 1.1; font-variant-numeric: lining-nums }
+
+#news { min-height: 3em; margin-top: 0.75rem; font-size: 1.1rem; font-style: italic; line-height: 1.4; text-align: center; text-wrap: balance }

@@ -1,5 +1,6 @@
 // A puzzle in which a mother camel's chalk line is joined to her calf's.
 import ./game
+import ./views/camels { Camels }
 import ./views/slate { Slate }
 
 view Page() {
@@ -12,7 +13,11 @@ view Page() {
         " one and every stray loop into one unbroken line."
       </p>
     </header>
-    <section class="camels" aria-label="The camels"><Tally/></section>
+    <section class="camels" aria-label="The camels">
+      <Camels warmth={game.warmth}/>
+      <p id="news" role="status">{game.news}</p>
+      <Tally/>
+    </section>
     <section class="work" aria-label="Your work"><Slate/></section>
   </main>
 }

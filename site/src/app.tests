@@ -1,4 +1,4 @@
-import test_tabs { css, open_tab }
+import test_tabs { css, open_tab, wait }
 import ./playing { attributes, lines_drawn, paths, swipe, swipe_all, tally, winning_strokes }
 import ./rules/samples { across, down }
 
@@ -66,4 +66,22 @@ test "a tap and a button, or the keys, make the same stroke as a swipe" {
   typed.key_up("d")
   expect paths(typed) == paths(swiped) and tally(typed) == "3 1 4"
   expect typed.texts(css("#choice")) == ["Crossing in row 5, column 8"]
+}
+
+test "the mother turns nearer or away, and the calf nurses just while there's one line" {
+  tab = open_tab("/")
+  scene = css("#camels")
+  expect tab.name_of(scene) == "The mother looks away from her calf"
+  aloof = tab.attribute(css("#mother-head"), "transform")
+  swipe(tab, across(1, 2))
+  wait(2s)
+  expect tab.texts(css("#news")) == ["7 lines merge into 3. She turns her head nearer."]
+  expect tab.name_of(scene) == "The mother looks toward her calf"
+  expect tab.attribute(css("#mother-head"), "transform") != aloof
+
+  other = open_tab("/", browser: "other")
+  swipe_all(other, winning_strokes)
+  expect other.name_of(scene) == "The calf is nursing"
+  swipe(other, down(5, 4))
+  expect other.name_of(scene) != "The calf is nursing"
 }

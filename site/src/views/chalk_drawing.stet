@@ -20,13 +20,13 @@ pub view ChalkDrawing(number: Int, knot: Knot, label: Str) {
       <feDisplacementMap
         in="SourceGraphic"
         in2="waver"
-        scale="2.6"
+        scale="2.2"
         xChannelSelector="R"
         yChannelSelector="G"
         result="wavering"
       />
       <feTurbulence type="fractalNoise" baseFrequency="0.55 0.8" numOctaves="2" seed="9"/>
-      <feColorMatrix values="0 0 0 0 0  0 0 0 0 0  0 0 0 0 0  2.1 0 0 0 -0.08"/>
+      <feColorMatrix values="0 0 0 0 0  0 0 0 0 0  0 0 0 0 0  1.45 0 0 0 0.2"/>
       <feComposite in="wavering" operator="in"/>
     </filter>
     <rect width={slate_size} height={slate_size} fill="#252d31"/>
