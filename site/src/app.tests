@@ -1,4 +1,5 @@
 import test_tabs { css, open_tab, wait }
+import ./drawing/reading { count_woven_lines, read_strands }
 import ./playing { attributes, lines_drawn, paths, swipe, swipe_all, tally, winning_strokes }
 import ./rules/samples { across, down }
 
@@ -84,4 +85,16 @@ test "the mother turns nearer or away, and the calf nurses just while there's on
   expect other.name_of(scene) == "The calf is nursing"
   swipe(other, down(5, 4))
   expect other.name_of(scene) != "The calf is nursing"
+}
+
+test "chalk puffs at every twin, and both colors race round the whole of a finished line" {
+  tab = open_tab("/")
+  swipe_all(tab, winning_strokes[..2])
+  expect tab.count(css(".puff")) == 4 and tab.count(css(".race")) == 0
+  swipe(tab, winning_strokes[2])
+  for color in ["ochre", "white"] {
+    course = attributes(tab, ".race .{color} path", "d").join("")
+    expect count_woven_lines(course, :rug) == 1
+    expect read_strands(course).size == read_strands(paths(tab)[0]).size
+  }
 }

@@ -28,7 +28,7 @@
 }
 
 .guides { opacity: 0; transition: opacity 0.3s }
-.face:hover .guides, .slate:focus-within .guides { opacity: 1 }
+.guides.shown { opacity: 1 }
 .hovered { opacity: 0.6 }
 
 .ledge {

@@ -8,6 +8,7 @@ import ../game
 import ../rules/knot { Direction, Stroke }
 import ../rules/lattice { Join, Point }
 import ./chalk_drawing { ChalkDrawing }
+import ./effects { Puffs, Race }
 import ./guides { Bow, Guides, Rings }
 
 pub type SlateKey = move(dx: Int, dy: Int) | bow(Direction) | let_go
@@ -44,6 +45,7 @@ pub view Slate() {
   var listener = shortcuts.Listener()
 
   live aimed = @grip?.swipe.stroke(game.knot.frame)
+  live is_aiming = @grip is not none or @hovered is not none or @chosen is not none
 
   fn press(event: PointerEvent) {
     if event.button != 0 or @grip is not none { return }
@@ -112,7 +114,13 @@ pub view Slate() {
         on.pointercancel={if @grip?.pointer == event.id { @grip = none }}
         on.pointerleave={@hovered = none}
       >
-        <g class="guides"><Guides knot={game.knot}/></g>
+        <g class="guides" class.shown={@is_aiming}><Guides knot={game.knot}/></g>
+        if game.fresh_stroke is some(stroke) {
+          <g key={game.round.strokes.size}>
+            if game.line_count == 1 { <Race knot={game.knot}/> }
+            <g><Puffs knot={game.knot} at={stroke.at}/></g>
+          </g>
+        }
         if @grip is some(held) and not held.swipe.is_tap() {
           if @aimed is some(stroke) {
             <g><Rings knot={game.knot} at={stroke.at} direction={stroke.direction}/></g>
