@@ -12,6 +12,7 @@ main {
 header { grid-area: header }
 .camels { grid-area: camels }
 .work { grid-area: work }
+aside { display: flex; flex-direction: column; gap: 0.75rem; grid-area: aside }
 
 h1 { color: var(--red); font-size: 2.9rem; line-height: 1; letter-spacing: -0.02em }
 h1 span { display: block; color: var(--ink); font-size: 0.68em; font-style: italic; font-weight: 400 }

@@ -1,10 +1,31 @@
 // A puzzle in which a mother camel's chalk line is joined to her calf's.
+import widgets/shortcuts { Command }
+import widgets/tooltips
 import ./game
 import ./views/camels { Camels }
+import ./views/choices { Choices }
 import ./views/slate { Slate }
+import ./views/toolbar { Toolbar }
+
+type PageKey = undo | redo
+
+const page_keys: List<Command<PageKey>> = [
+  Command { id: :undo, label: "Undo", keys: "mod+z" },
+  Command { id: :redo, label: "Redo", keys: "mod+shift+z" },
+]
 
 view Page() {
-  <main class="light">
+  var listener = shortcuts.Listener()
+
+  fn press_key(event: KeyEvent) {
+    match @listener.press(event, page_keys) {
+      some(:undo) => game.take_back()
+      some(:redo) => game.redo()
+      none => return
+    }
+  }
+
+  <main class="light" on.keydown={press_key(event)}>
     <header>
       <h1>"One Line " <span>"for Two Camels"</span></h1>
       <p>
@@ -18,7 +39,13 @@ view Page() {
       <p id="news" role="status">{game.news}</p>
       <Tally/>
     </section>
-    <section class="work" aria-label="Your work"><Slate/></section>
+    <section class="work" aria-label="Your work">
+      // A junction that was chosen in one frame may not be in the next, so the slate starts afresh.
+      <Slate key={game.knot.frame}/>
+      <Toolbar/>
+    </section>
+    <aside><Choices/></aside>
+    <tooltips.Tooltips/>
   </main>
 }
 

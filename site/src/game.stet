@@ -1,15 +1,22 @@
 // The round that's on the slate, and all that can change it.
+import extra/undo { History }
 import ./rules/dealer { deal }
+import ./rules/frame { Frame }
 import ./rules/herd { Herd }
 import ./rules/knot { Stroke }
 import ./rules/mood
 import ./rules/round { Round }
+import ./rules/symmetry { Symmetry }
 
 // Everyone starts on the same knot, which was picked for its looks.
 const first_puzzle = deal(:rug, :quarter_turn, seed: 12)
 
+const seed_count = 1_000_000_000
+
 pub var round = Round(first_puzzle)
-pub var news = "She won’t look at her calf. Try bowing where two colors meet."
+
+// Whole rounds are kept, so that Undo also brings back a knot that was swapped for a new one.
+pub var history = History<Round>.new()
 
 // The stroke that made the knot what it is, unless something else has changed it since.
 pub var fresh_stroke: Stroke? = none
@@ -18,9 +25,34 @@ pub live knot = @round.knot()
 pub live line_count = Herd.of(@knot).line_count()
 pub live warmth = mood.warmth(@round.puzzle.start, @knot)
 
-pub fn bow(stroke: Stroke) {
-  before = @round.knot()
-  @round.bow(stroke)
-  @fresh_stroke = stroke
-  @news = mood.report(before, @round.knot())
+pub live news = if @fresh_stroke is none {
+  mood.advice(@knot)
+} else {
+  mood.report(@round.knot_before_last_stroke(), @knot)
 }
+
+pub fn bow(stroke: Stroke) {
+  @history.change(edit @round, it => it.bow(stroke))
+  changed(by: stroke)
+}
+
+pub fn deal_new(frame: Frame, symmetry: Symmetry) {
+  put_on_slate(Round(deal(frame, symmetry, Random.below(seed_count))))
+}
+
+pub fn start_over() { put_on_slate(Round(@round.puzzle)) }
+
+pub fn put_on_slate(other: Round) {
+  @history.change(edit @round, it => it = copy other)
+  changed()
+}
+
+pub fn take_back() {
+  if @history.undo(edit @round) { changed() }
+}
+
+pub fn redo() {
+  if @history.redo(edit @round) { changed() }
+}
+
+fn changed(by: Stroke? = none) { @fresh_stroke = by }

@@ -13,33 +13,30 @@ fn distance(knot: Knot) -> F64 {
   F64(Herd.of(knot).line_count() - 1) + work / (work + 1.0)
 }
 
-// What a stroke did, in words.
+const nursing = "One unbroken line. She stands still, and the calf nurses."
+
+// How things stand, and what to try.
+pub fn advice(knot: Knot) -> Str {
+  herd = Herd.of(knot)
+  if herd.line_count() == 1 { return nursing }
+  if herd.calf is none {
+    return "They share a line, but she won’t settle until the strays join it."
+  }
+
+  "She won’t take her calf yet. Try bowing where two colors meet."
+}
+
+// What a stroke did.
 pub fn report(before: Knot, after: Knot) -> Text {
   (were, are) = (Herd.of(before).line_count(), Herd.of(after).line_count())
-  if are == 1 {
-    return "One unbroken line. She stands still, and the calf nurses."
-  }
-
-  if are < were {
-    return "{were} lines merge into {are}. She turns her head nearer."
-  }
-
-  if were == 1 {
-    return "The line splits into {are}. She turns her head away."
-  }
-
-  if are > were {
-    return "{were} lines split into {are}. She turns her head away."
-  }
-
   gain = work_left(before) - work_left(after)
-  if gain > 0 {
-    return "Still {are} lines, but better placed. She turns a little nearer."
+  match are {
+    1 => nursing
+    _ if were == 1 => "The line splits into {are}. She turns her head away."
+    _ if are > were => "{were} lines split into {are}. She turns her head away."
+    _ if are < were => "{were} lines merge into {are}. She turns her head nearer."
+    _ if gain > 0 => "Still {are} lines, but better placed. She turns a little nearer."
+    _ if gain < 0 => "Still {are} lines, and worse placed. She turns a little away."
+    else => "A new shape, but still {are} lines. She only blinks."
   }
-
-  if gain < 0 {
-    return "Still {are} lines, and worse placed. She turns a little away."
-  }
-
-  "A new shape, but still {are} lines. She only blinks."
 }

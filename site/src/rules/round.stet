@@ -19,6 +19,12 @@ pub fn Round.new(take puzzle: Puzzle) -> Round { Round { puzzle } }
 
 pub fn Round.knot(self) -> Knot { @puzzle.start.after(@strokes) }
 
+pub fn Round.knot_before_last_stroke(self) -> Knot {
+  require not @strokes.is_empty()
+
+  @puzzle.start.after(@strokes[..@strokes.size - 1])
+}
+
 // A stroke that misses the knot isn't counted.
 pub fn Round.bow(edit self, stroke: Stroke) {
   spec lands = (old @puzzle).start.frame.can_bow(stroke.at)

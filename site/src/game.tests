@@ -1,0 +1,50 @@
+import test_tabs { css, open_tab }
+import ./playing { lines_drawn, paths, swipe, swipe_all, tally, winning_strokes }
+import ./rules/samples { across }
+
+with test_tabs
+
+test "Undo takes back a stroke and the score that it made, and Redo returns them" {
+  tab = open_tab("/")
+  expect tab.is_disabled("Undo") and tab.is_disabled("Start over")
+  swipe_all(tab, winning_strokes)
+  tab.click("Undo")
+  expect tally(tab) == "5 2 4" and lines_drawn(tab) == 5 and tab.count(css(".race, .puff")) == 0
+  expect tab.has_text(css("#news"), "They share a line")
+  tab.press("ctrl+shift+z")
+  expect tally(tab) == "1 3 4" and tab.is_disabled("Redo")
+}
+
+test "reshaping a finished knot leaves the score alone" {
+  tab = open_tab("/")
+  swipe_all(tab, winning_strokes + winning_strokes[2..])
+  expect tally(tab) == "5 3 4"
+}
+
+test "Start over gives the same knot, New knot gives another, and both can be undone" {
+  tab = open_tab("/")
+  start = paths(tab)
+  swipe(tab, across(1, 2))
+  worked = paths(tab)
+  tab.click("Start over")
+  expect paths(tab) == start and tally(tab) == "7 0 4"
+  tab.click("New knot")
+  expect paths(tab) != start
+  tab.press("ctrl+z")
+  tab.press("ctrl+z")
+  expect paths(tab) == worked and tally(tab) == "3 1 4"
+}
+
+test "choosing a frame keeps the symmetry, and choosing it again keeps the knot" {
+  tab = open_tab("/")
+  tab.click("Two mirrors")
+  tab.press_in(css(".face"), "up")
+  expect tab.is_visible("Bow across")
+  tab.click("Corral")
+  expect tab.texts(css("fieldset [aria-pressed=true]")) == ["Corral", "Two mirrors"]
+  expect tally(tab).starts_with("{lines_drawn(tab, frame: :corral)} 0 ")
+  expect not tab.is_visible("Bow across")
+  dealt = paths(tab)
+  tab.click("Corral")
+  expect paths(tab) == dealt
+}

@@ -1,0 +1,2 @@
+.toolbar, .toolbar div { display: flex; flex-wrap: wrap; gap: 0.4rem; justify-content: center }
+.toolbar { column-gap: 1.25rem; margin-top: 0.9rem }

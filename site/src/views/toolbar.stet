@@ -1,0 +1,32 @@
+// The buttons under the slate.
+import icons { Icon }
+import ../game
+
+pub view Toolbar() {
+  <div class="toolbar">
+    <div>
+      <button
+        class="icon"
+        aria-label="Undo"
+        data-tip="Undo"
+        disabled={not game.history.can_undo()}
+        on.click={game.take_back()}
+      >
+        <Icon name={icons.undo_2}/>
+      </button>
+      <button
+        class="icon"
+        aria-label="Redo"
+        data-tip="Redo"
+        disabled={not game.history.can_redo()}
+        on.click={game.redo()}
+      >
+        <Icon name={icons.redo_2}/>
+      </button>
+      <button disabled={game.round.strokes.is_empty()} on.click={game.start_over()}>
+        "Start over"
+      </button>
+      <button on.click={game.deal_new(game.knot.frame, game.knot.symmetry)}>"New knot"</button>
+    </div>
+  </div>
+}
