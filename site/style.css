@@ -32,3 +32,32 @@ main {
 
 h1, h2, p { margin: 0 }
 svg { display: block }
+
+/* Every slate is a stone in a wooden frame, which may have a ledge along the bottom. */
+.wood {
+  position: relative;
+  padding: clamp(6px, 1.1vw, 14px);
+  padding-bottom: 0;
+  border-radius: 16px;
+  background: var(--wood);
+  box-shadow: inset 0 1px 0 #ffffff55, inset 0 -2px 0 #0004, 0 14px 30px -10px #3a1f0999;
+  user-select: none;
+}
+
+.stone {
+  position: relative;
+  overflow: hidden;
+  border-radius: 6px;
+  box-shadow: 0 0 0 2px #3c220e;
+}
+
+.ledge {
+  display: flex;
+  gap: 0.5rem;
+  align-items: center;
+  justify-content: center;
+  min-height: 3.25rem;
+  color: #fff3da;
+}
+
+.ledge > :is(p, span) { font-style: italic }

@@ -4,6 +4,7 @@ import widgets/tooltips
 import ./game
 import ./views/camels { Camels }
 import ./views/choices { Choices }
+import ./views/cousin { Cousin }
 import ./views/slate { Slate }
 import ./views/toolbar { Toolbar }
 
@@ -44,7 +45,10 @@ view Page() {
       <Slate key={game.knot.frame}/>
       <Toolbar/>
     </section>
-    <aside><Choices/></aside>
+    <aside>
+      <Cousin key={game.round.puzzle.cousin_strokes} round={game.round}/>
+      <Choices/>
+    </aside>
     <tooltips.Tooltips/>
   </main>
 }

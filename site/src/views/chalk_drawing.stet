@@ -3,6 +3,10 @@ import ../drawing/layout { slate_size }
 import ../drawing/picture { marks_of }
 import ../rules/knot { Knot }
 
+// Each drawing on the page needs a number of its own, for its ids.
+pub const own_drawing = 0
+pub const cousin_drawing = 1
+
 pub view ChalkDrawing(number: Int, knot: Knot, label: Str) {
   live marks = marks_of(knot)
 

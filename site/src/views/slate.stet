@@ -7,7 +7,7 @@ import ../drawing/vector { Vector }
 import ../game
 import ../rules/knot { Direction, Stroke }
 import ../rules/lattice { Join, Point }
-import ./chalk_drawing { ChalkDrawing }
+import ./chalk_drawing { ChalkDrawing, own_drawing }
 import ./effects { Puffs, Race }
 import ./guides { Bow, Guides, Rings }
 
@@ -92,15 +92,15 @@ pub view Slate() {
     }
   }
 
-  <div class="slate" on.keydown={press_key(event)}>
+  <div class="wood" on.keydown={press_key(event)}>
     <div
-      class="face"
+      class="stone face"
       tabindex="0"
       role="application"
       aria-label="Your slate. The arrow keys choose a crossing. A bows across it, and D bows down."
     >
       <ChalkDrawing
-        number={0}
+        number={own_drawing}
         knot={game.knot}
         label="A knot of {game.line_count.with_noun("line", "lines")}"
       />

@@ -1,0 +1,43 @@
+// What the cousin says. Every number in it comes from the strokes that she can show.
+import ./herd { Herd, work_left }
+import ./puzzle { Puzzle }
+import ./round { Round }
+
+const number_words: List<Text> = [
+  "no", "one", "two", "three", "four", "five", "six", "seven", "eight", "nine", "ten",
+]
+
+fn in_words(number: Int) -> Text { number_words.get(number) else "{number}" }
+
+pub fn remark(round: Round) -> Text {
+  hers = in_words(round.puzzle.cousin_score())
+  yours = in_words(round.score else round.strokes.size)
+  rumor = "Grandmother can do it in {in_words(round.puzzle.shortcut.size)}."
+  match round.verdict() {
+    some(:won) => "You took {yours}, and I took {hers}? My chalk was damp. Another!"
+    some(:tied) => "So, {hers} each. I was first, though. {rumor}"
+    some(:lost) => "Pretty! But you took {yours}, and I took {hers}. {rumor}"
+    none if round.strokes.size >= round.puzzle.cousin_score() => {
+      "I was done after {hers} strokes. No hurry."
+    }
+    none => "Done! I did it in {hers} strokes."
+  }
+}
+
+// What she says when she has shown this many of her strokes.
+pub fn commentary(puzzle: Puzzle, strokes_shown: Int) -> Text {
+  knot = puzzle.cousin_slate(strokes_shown)
+  lines = Herd.of(knot).line_count()
+  if strokes_shown == 0 {
+    return "The same knot as yours: {lines} lines. Watch closely."
+  }
+
+  if lines == 1 {
+    return "One line, in {in_words(strokes_shown)} strokes. I told you."
+  }
+
+  before = puzzle.cousin_slate(strokes_shown - 1)
+  if lines < Herd.of(before).line_count() { return "There. Down to {lines} lines." }
+  if work_left(knot) < work_left(before) { return "That makes {lines} lines. Trust me." }
+  "That makes {lines} lines. It was just for looks."
+}

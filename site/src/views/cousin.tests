@@ -1,0 +1,65 @@
+import test_tabs { BrowserTab, css, open_tab }
+import ../playing { lines_drawn, paths, swipe, swipe_all, tally, winning_strokes }
+import ../rules/knot { Stroke }
+import ../rules/samples { across, down }
+
+with test_tabs
+
+fn speech(tab: BrowserTab) -> Text { tab.texts(css("#speech")).join("") }
+
+// Reads her stroke from the solid ring on her slate, and from the words under it.
+fn stroke_shown(tab: BrowserTab) -> Stroke {
+  transform = tab.attribute(css("#cousin-stroke .ring:not(.twin)"), "transform") else ""
+  numbers = transform
+    .replace("(", " ")
+    .replace(")", " ")
+    .split(' ')
+    .list()
+    .filter_map(word => word.to_int())
+  (x, y) = ((numbers[0] - 300) / 40, (numbers[1] - 300) / 40)
+  if tab.has_text(css("#progress"), "across") { across(x, y) } else { down(x, y) }
+}
+
+test "copying the strokes that she shows gives her knot and her score" {
+  tab = open_tab("/")
+  expect speech(tab) == "Done! I did it in four strokes." and lines_drawn(tab, cousin_drawing) == 1
+  tab.click("Show me")
+  expect paths(tab, cousin_drawing) == paths(tab)
+  var said = List<Text>()
+  for lines in [7, 3, 5, 1] {
+    tab.click("Next")
+    said.push(speech(tab))
+    expect lines_drawn(tab, cousin_drawing) == lines
+    swipe(tab, stroke_shown(tab))
+    expect paths(tab) == paths(tab, cousin_drawing)
+  }
+
+  expect said == [
+    "That makes 7 lines. It was just for looks.",
+    "There. Down to 3 lines.",
+    "That makes 5 lines. Trust me.",
+    "One line, in four strokes. I told you.",
+  ]
+  expect tally(tab) == "1 4 4"
+  expect speech(tab) == "So, four each. I was first, though. Grandmother can do it in three."
+}
+
+test "she admits a loss, and crows over a win" {
+  tab = open_tab("/")
+  swipe_all(tab, winning_strokes)
+  expect speech(tab).starts_with("You took three, and I took four?")
+  tab.click("Start over")
+  swipe_all(tab, [down(6, 3), down(6, 3)] + winning_strokes[..2])
+  expect speech(tab) == "I was done after four strokes. No hurry."
+  swipe(tab, winning_strokes[2])
+  expect speech(tab).starts_with("Pretty! But you took five, and I took four.")
+}
+
+test "a new knot ends her showing, even if she needs fewer strokes for it" {
+  tab = open_tab("/")
+  for button in ["Show me", "Back", "Show me", "Next", "Next", "Next", "Next"] { tab.click(button) }
+  expect tab.is_visible("Thanks") and tally(tab) == "7 0 4"
+  tab.click("Amulet")
+  expect speech(tab) == "Done! I did it in three strokes."
+  expect lines_drawn(tab, cousin_drawing, :amulet) == 1
+}
