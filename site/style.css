@@ -51,6 +51,8 @@ svg { display: block }
   box-shadow: 0 0 0 2px #3c220e;
 }
 
+.stone > svg { width: 100%; height: auto }
+
 .ledge {
   display: flex;
   gap: 0.5rem;

@@ -10,7 +10,14 @@ pub const cousin_drawing = 1
 pub view ChalkDrawing(number: Int, knot: Knot, label: Str) {
   live marks = marks_of(knot)
 
-  <svg id="drawing-{number}" viewBox="0 0 {slate_size} {slate_size}" role="img" aria-label={label}>
+  <svg
+    id="drawing-{number}"
+    viewBox="0 0 {slate_size} {slate_size}"
+    width={slate_size}
+    height={slate_size}
+    role="img"
+    aria-label={label}
+  >
     <filter
       id="chalk-{number}"
       filterUnits="userSpaceOnUse"

@@ -4,7 +4,6 @@
 #bowing {
   position: absolute;
   inset: 0;
-  width: 100%;
   cursor: crosshair;
   touch-action: none;
   will-change: transform;

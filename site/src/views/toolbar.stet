@@ -1,5 +1,7 @@
 // The buttons under the slate.
 import icons { Icon }
+import ./chalk_drawing { own_drawing }
+import ./export { export_drawing }
 import ../game
 
 pub view Toolbar() {
@@ -27,6 +29,11 @@ pub view Toolbar() {
         "Start over"
       </button>
       <button on.click={game.deal_new(game.knot.frame, game.knot.symmetry)}>"New knot"</button>
+    </div>
+    <div>
+      <button on.click={export_drawing(own_drawing, game.knot)}>
+        <Icon name={icons.download}/>"Export SVG"
+      </button>
     </div>
   </div>
 }
