@@ -1,4 +1,5 @@
 // The round that's on the slate, and all that can change it.
+import storage
 import extra/undo { History }
 import ./rules/dealer { deal }
 import ./rules/frame { Frame }
@@ -6,6 +7,7 @@ import ./rules/herd { Herd }
 import ./rules/knot { Stroke }
 import ./rules/mood
 import ./rules/round { Round }
+import ./rules/saved { SavedRound }
 import ./rules/symmetry { Symmetry }
 
 // Everyone starts on the same knot, which was picked for its looks.
@@ -13,7 +15,10 @@ const first_puzzle = deal(:rug, :quarter_turn, seed: 12)
 
 const seed_count = 1_000_000_000
 
-pub var round = Round(first_puzzle)
+// Each tab works on its own round, and a new tab starts from the one that was changed last.
+live last_saved = storage.slot("round", SavedRound.of(Round(first_puzzle)))
+
+pub var round = @last_saved.value.restored() else Round(first_puzzle)
 
 // Whole rounds are kept, so that Undo also brings back a knot that was swapped for a new one.
 pub var history = History<Round>.new()
@@ -55,4 +60,7 @@ pub fn redo() {
   if @history.redo(edit @round) { changed() }
 }
 
-fn changed(by: Stroke? = none) { @fresh_stroke = by }
+fn changed(by: Stroke? = none) {
+  @fresh_stroke = by
+  @last_saved.set(SavedRound.of(@round))
+}

@@ -1,3 +1,4 @@
+import json
 import test_tabs { css, open_tab }
 import ./playing { lines_drawn, paths, swipe, swipe_all, tally, winning_strokes }
 import ./rules/samples { across }
@@ -47,4 +48,22 @@ test "choosing a frame keeps the symmetry, and choosing it again keeps the knot"
   dealt = paths(tab)
   tab.click("Corral")
   expect paths(tab) == dealt
+}
+
+test "a reload keeps the knot, the strokes and the cousin's score" {
+  tab = open_tab("/")
+  tab.click("Four winds")
+  swipe(tab, across(0, 3), :winds)
+  (drawn, counted) = (paths(tab), tally(tab))
+  tab.reload()
+  expect paths(tab) == drawn and tally(tab) == counted
+}
+
+test "a saved round whose solution has been tampered with is dropped" {
+  tab = open_tab("/")
+  honest = SavedRound.of(Round(deal(:amulet, :mirror, 1)))
+  forged = SavedRound { ..honest, cousin_strokes: honest.shortcut[..1], shortcut: [] }
+  tab.store(:local, "round", each(json.encode(forged), "not a round"))
+  tab.reload()
+  expect tally(tab) == "7 0 4"
 }
