@@ -11,8 +11,17 @@ main {
 
 header { grid-area: header }
 .camels { grid-area: camels }
-.work { grid-area: work }
+#work { grid-area: work }
 aside { display: flex; flex-direction: column; gap: 0.75rem; grid-area: aside }
+
+/* The band along the top is the hammer pattern that edges Mongolian felt and furniture. */
+.shelf {
+  grid-area: shelf;
+  margin-top: 0.75rem;
+  padding-top: 2.25rem;
+  background: url(/fret.svg) top / 26px round no-repeat;
+  text-align: center;
+}
 
 h1 { color: var(--red); font-size: 2.9rem; line-height: 1; letter-spacing: -0.02em }
 h1 span { display: block; color: var(--ink); font-size: 0.68em; font-style: italic; font-weight: 400 }

@@ -1,10 +1,12 @@
 // A puzzle in which a mother camel's chalk line is joined to her calf's.
 import widgets/shortcuts { Command }
+import widgets/toasts
 import widgets/tooltips
 import ./game
 import ./views/camels { Camels }
 import ./views/choices { Choices }
 import ./views/cousin { Cousin }
+import ./views/shelf { Shelf }
 import ./views/slate { Slate }
 import ./views/toolbar { Toolbar }
 
@@ -40,7 +42,7 @@ view Page() {
       <p id="news" role="status">{game.news}</p>
       <Tally/>
     </section>
-    <section class="work" aria-label="Your work">
+    <section id="work" aria-label="Your work">
       // A junction that was chosen in one frame may not be in the next, so the slate starts afresh.
       <Slate key={game.knot.frame}/>
       <Toolbar/>
@@ -49,6 +51,8 @@ view Page() {
       <Cousin key={game.round.puzzle.cousin_strokes} round={game.round}/>
       <Choices/>
     </aside>
+    <section class="shelf"><Shelf/></section>
+    <toasts.ToastList/>
     <tooltips.Tooltips/>
   </main>
 }

@@ -6,6 +6,7 @@ import ../rules/knot { Knot }
 // Each drawing on the page needs a number of its own, for its ids.
 pub const own_drawing = 0
 pub const cousin_drawing = 1
+pub const first_shelf_drawing = 2
 
 pub view ChalkDrawing(number: Int, knot: Knot, label: Str) {
   live marks = marks_of(knot)

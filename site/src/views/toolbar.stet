@@ -1,10 +1,13 @@
 // The buttons under the slate.
 import icons { Icon }
+import ../keepsakes
 import ./chalk_drawing { own_drawing }
 import ./export { export_drawing }
 import ../game
 
 pub view Toolbar() {
+  live is_kept = keepsakes.is_kept(game.round)
+
   <div class="toolbar">
     <div>
       <button
@@ -31,6 +34,14 @@ pub view Toolbar() {
       <button on.click={game.deal_new(game.knot.frame, game.knot.symmetry)}>"New knot"</button>
     </div>
     <div>
+      <button
+        class.primary={game.line_count == 1}
+        disabled={@is_kept}
+        on.click={keepsakes.keep(game.round)}
+      >
+        <Icon name={icons.bookmark}/>
+        if @is_kept { "Kept" } else { "Keep" }
+      </button>
       <button on.click={export_drawing(own_drawing, game.knot)}>
         <Icon name={icons.download}/>"Export SVG"
       </button>

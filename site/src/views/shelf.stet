@@ -1,0 +1,65 @@
+// The kept ornaments, each on a small slate.
+import icons { Icon }
+import ../game
+import ../keepsakes
+import ../rules/round { Round }
+import ../rules/saved { SavedRound }
+import ./chalk_drawing { ChalkDrawing, first_shelf_drawing }
+import ./export { export_drawing }
+
+pub view Shelf() {
+  <h2>"Your ornaments"</h2>
+  if keepsakes.ornaments.is_empty() {
+    <p>"None yet. When you like what’s on your slate, press Keep."</p>
+  }
+  <ul tabindex="-1">
+    for i, ornament in keepsakes.ornaments key ornament {
+      <Ornament ornament={ornament} number={first_shelf_drawing + i}/>
+    }
+  </ul>
+}
+
+view Ornament(ornament: SavedRound, number: Int) {
+  live restored = ornament.restored()
+
+  round = @restored else return
+  title = "{ornament.frame.title}, {ornament.symmetry.title.lower_ascii()}"
+
+  <li>
+    <div class="wood">
+      <div class="stone"><ChalkDrawing number={number} knot={round.knot()} label={title}/></div>
+      <div class="ledge">
+        <button class="small" on.click={reshape(round)}>"Reshape"</button>
+        <button
+          class="small icon"
+          aria-label="Export this ornament"
+          data-tip="Export SVG"
+          on.click={export_drawing(number, round.knot())}
+        >
+          <Icon name={icons.download}/>
+        </button>
+        <button
+          class="small icon"
+          aria-label="Rub out"
+          data-tip="Rub out"
+          on.click={keepsakes.rub_out(ornament)}
+        >
+          <Icon name={icons.eraser}/>
+        </button>
+      </div>
+    </div>
+    <h3>{title}</h3>
+    <p>{caption(round)}</p>
+  </li>
+}
+
+fn reshape(round: Round) {
+  game.put_on_slate(round)
+  Window.scroll_into_view("work")
+}
+
+fn caption(round: Round) -> Text {
+  score = round.score else return "Not joined yet"
+  reshaped = if round.strokes.size > score { ", then reshaped" } else { "" }
+  "Joined in {score} to her {round.puzzle.cousin_score()}{reshaped}"
+}
