@@ -38,3 +38,5 @@ b { padding: 0 0.35em; border-radius: 4px; background: #252d31 }
 .tally dd { margin: 0; font-size: 2.1rem; font-weight: 700; line-height: 1.1; font-variant-numeric: lining-nums }
 
 #news { min-height: 3em; margin-top: 0.75rem; font-size: 1.1rem; font-style: italic; line-height: 1.4; text-align: center; text-wrap: balance }
+
+.extras { display: flex; gap: 0.5rem; justify-content: center }

@@ -1,7 +1,9 @@
 // A puzzle in which a mother camel's chalk line is joined to her calf's.
+import icons { Icon }
 import widgets/shortcuts { Command }
 import widgets/toasts
 import widgets/tooltips
+import ./fiddle
 import ./game
 import ./views/camels { Camels }
 import ./views/choices { Choices }
@@ -41,6 +43,7 @@ view Page() {
       <Camels warmth={game.warmth}/>
       <p id="news" role="status">{game.news}</p>
       <Tally/>
+      <div class="extras"><SoundButton/></div>
     </section>
     <section id="work" aria-label="Your work">
       // A junction that was chosen in one frame may not be in the next, so the slate starts afresh.
@@ -63,4 +66,11 @@ view Tally() {
     <div><dt>"Your strokes"</dt><dd>{game.round.score else game.round.strokes.size}</dd></div>
     <div><dt>"Cousin’s"</dt><dd>{game.round.puzzle.cousin_score()}</dd></div>
   </dl>
+}
+
+view SoundButton() {
+  <button class="ghost" on.click={fiddle.toggle()}>
+    <Icon name={if fiddle.is_on { icons.volume_2 } else { icons.volume_x }}/>
+    if fiddle.is_on { "Mute" } else { "Unmute" }
+  </button>
 }

@@ -98,3 +98,12 @@ test "chalk puffs at every twin, and both colors race round the whole of a finis
     expect read_strands(course).size == read_strands(paths(tab)[0]).size
   }
 }
+
+test "the fiddle stays muted after a reload" {
+  tab = open_tab("/")
+  swipe_all(tab, winning_strokes)
+  tab.click("Mute")
+  tab.reload()
+  tab.click("Unmute")
+  expect tab.is_visible("Mute")
+}

@@ -1,6 +1,7 @@
 // The round that's on the slate, and all that can change it.
 import storage
 import extra/undo { History }
+import ./fiddle
 import ./rules/dealer { deal }
 import ./rules/frame { Frame }
 import ./rules/herd { Herd }
@@ -39,6 +40,7 @@ pub live news = if @fresh_stroke is none {
 pub fn bow(stroke: Stroke) {
   @history.change(edit @round, it => it.bow(stroke))
   changed(by: stroke)
+  fiddle.play(@warmth)
 }
 
 pub fn deal_new(frame: Frame, symmetry: Symmetry) {
