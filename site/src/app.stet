@@ -8,8 +8,9 @@ import ./game
 import ./views/camels { Camels }
 import ./views/choices { Choices }
 import ./views/cousin { Cousin }
+import ./views/help { Help }
 import ./views/shelf { Shelf }
-import ./views/slate { Slate }
+import ./views/slate { Slate, slate_keys }
 import ./views/toolbar { Toolbar }
 
 type PageKey = undo | redo
@@ -43,7 +44,7 @@ view Page() {
       <Camels warmth={game.warmth}/>
       <p id="news" role="status">{game.news}</p>
       <Tally/>
-      <div class="extras"><SoundButton/></div>
+      <div class="extras"><HelpButton/><SoundButton/></div>
     </section>
     <section id="work" aria-label="Your work">
       // A junction that was chosen in one frame may not be in the next, so the slate starts afresh.
@@ -66,6 +67,20 @@ view Tally() {
     <div><dt>"Your strokes"</dt><dd>{game.round.score else game.round.strokes.size}</dd></div>
     <div><dt>"Cousin’s"</dt><dd>{game.round.puzzle.cousin_score()}</dd></div>
   </dl>
+}
+
+view HelpButton() {
+  var is_open = false
+
+  <button class="ghost" on.click={@is_open = true}>
+    <Icon name={icons.book_open}/>"How to play"
+  </button>
+  if @is_open {
+    <Help on.close={@is_open = false}>
+      <shortcuts.Sheet commands={slate_keys}/>
+      <shortcuts.Sheet commands={page_keys}/>
+    </Help>
+  }
 }
 
 view SoundButton() {

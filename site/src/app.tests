@@ -107,3 +107,18 @@ test "the fiddle stays muted after a reload" {
   tab.click("Unmute")
   expect tab.is_visible("Mute")
 }
+
+test "the help opens and closes, and gaps across a mirror are marked as it says" {
+  tab = open_tab("/")
+  tab.click("How to play")
+  expect tab.has_text(css("dialog"), "A gap that cuts across a mirror")
+  tab.click("Close")
+  expect tab.count(css("dialog, .blocking, .mirrors path")) == 0
+
+  // The amulet's calf is fenced in on all four sides, and the first key chooses the top one.
+  for button in ["Amulet", "Two mirrors"] { tab.click(button) }
+  marked = tab.count(css(".blocking"))
+  expect marked >= 4 and tab.count(css(".mirrors path")) == 2
+  for key in ["up", "a"] { tab.press_in(css(".face"), key) }
+  expect tab.count(css(".blocking")) == marked - 2
+}

@@ -1,4 +1,4 @@
-import ./samples { Tangle, across, down }
+import ./samples { Pick, Tangle, across }
 
 // A plain plait of n by n dots is made of n lines.
 expect Herd.of(Knot(:amulet, :mirror)).line_count() == 5
@@ -57,4 +57,13 @@ test "every crossing is passed once over and once under" (tangle: Tangle) {
     places = visits.filter(visit => visit.move() == move).map(visit => visit.step.to)
     expect places.sorted_by(at => (at.y, at.x)) == crossings
   }
+}
+
+test "a gap across a mirror always keeps lines apart" (frame: Frame, picks: List<Pick>) {
+  knot = Tangle { frame, symmetry: each(:mirror, :mirrors), picks }.knot()
+
+  // Two strands cut through the upright mirror at each such gap, and so do two at the rim. No line
+  // has more than two of them.
+  gaps = knot.gaps_across_mirrors().count(at => at.x == 0)
+  expect Herd.of(knot).line_count() > gaps
 }

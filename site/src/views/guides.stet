@@ -4,8 +4,14 @@ import ../drawing/layout { Layout, slate_size }
 import ../rules/knot { Direction, Knot, Stroke }
 import ../rules/lattice { Join, Point }
 
+pub table describe(join: Join) -> Str {
+  :crossed => "Crossing"
+  :level   => "Level gap"
+  :upright => "Upright gap"
+}
+
 // Each join as a small sign, in the lattice's units.
-table sign(join: Join) -> Str {
+pub table sign(join: Join) -> Str {
   :crossed => "M-.36-.36 .36.36M-.36.36 .36-.36"
   :level   => "M-.38-.34Q0 .02 .38-.34M-.38.34Q0-.02 .38.34"
   :upright => "M-.34-.38Q.02 0-.34.38M.34-.38Q-.02 0 .34.38"
@@ -14,6 +20,7 @@ table sign(join: Join) -> Str {
 // The mirrors, and a dash along each gap that can be bowed.
 pub view Guides(knot: Knot) {
   layout = Layout.of(knot.frame)
+  blocking = knot.gaps_across_mirrors()
   middle = slate_size / 2.0
 
   <g class="mirrors">
@@ -23,7 +30,7 @@ pub view Guides(knot: Knot) {
   for at in knot.frame.junctions() key (at.x, at.y) {
     if knot.join_at(at) == :crossed { continue }
     dash = if knot.join_at(at) == :level { "m-6 0h12" } else { "m0-6v12" }
-    <path class="gap" d="M{layout.place_point(at).svg()}{dash}"/>
+    <path class="gap" class.blocking={blocking.has(at)} d="M{layout.place_point(at).svg()}{dash}"/>
   }
 }
 

@@ -9,7 +9,7 @@ import ../rules/knot { Direction, Stroke }
 import ../rules/lattice { Join, Point }
 import ./chalk_drawing { ChalkDrawing, own_drawing }
 import ./effects { Puffs, Race }
-import ./guides { Bow, Guides, Rings }
+import ./guides { Bow, Guides, Rings, describe }
 
 pub type SlateKey = move(dx: Int, dy: Int) | bow(Direction) | let_go
 
@@ -27,12 +27,6 @@ pub const slate_keys: List<Command<SlateKey>> = [
 const first_choice = Point { x: 0, y: -1 }
 
 type Grip { pointer: Int, swipe: Swipe }
-
-table describe(join: Join) -> Str {
-  :crossed => "Crossing"
-  :level   => "Level gap"
-  :upright => "Upright gap"
-}
 
 fn spot_of(event: PointerEvent) -> Vector {
   Vector { x: event.x, y: event.y } * (slate_size / event.width)
