@@ -32,6 +32,15 @@ main {
 
 h1, h2, p { margin: 0 }
 svg { display: block }
+dialog { background: var(--felt) }
+
+button:not(.plain, .ghost, .primary) {
+  color: var(--ink);
+  background: var(--felt);
+  box-shadow: 0 0 0 1px #74451f40, 0 1px 2px #74451f40;
+}
+
+button:not(.plain, .primary, :disabled):hover { background: #fffdf7 }
 
 /* Every slate is a stone in a wooden frame, which may have a ledge along the bottom. */
 .wood {

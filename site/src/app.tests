@@ -122,3 +122,23 @@ test "the help opens and closes, and gaps across a mirror are marked as it says"
   for key in ["up", "a"] { tab.press_in(css(".face"), key) }
   expect tab.count(css(".blocking")) == marked - 2
 }
+
+test "the page fits a phone, a tablet and a laptop, and the slate holds still during play" {
+  tab = open_tab("/")
+  tab.resize(each(340, 768, 1100), 800)
+  before = tab.bounding_box(css("#bowing"))
+  for stroke in winning_strokes {
+    swipe(tab, stroke)
+    expect tab.bounding_box(css("#bowing")) == before
+  }
+
+  tab.click("Keep")
+  expect tally(tab) == "1 3 4" and not tab.overflows_horizontally(css("html, .ledge"))
+}
+
+test "random use never breaks the page" {
+  set_time_limit(120s)
+  tab = open_tab("/")
+  tab.run_random_steps(60)
+  expect tab.count(css("#drawing-0 path")) >= 2
+}

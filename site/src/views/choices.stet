@@ -40,7 +40,14 @@ view Choice(title: Str, is_chosen: Bool, on.choose, children: view()) {
 }
 
 view FrameSign(frame: Frame) {
-  <path stroke-width="1.6" d={frame.dots().map(dot => "M{dot.x} {dot.y}h0").join("")}/>
+  // Small frames are enlarged, though not so much that they look as large as the others.
+  zoom = (11.0 / F64(frame.reach())).sqrt()
+
+  <path
+    transform="scale({zoom})"
+    stroke-width="1.6"
+    d={frame.dots().map(dot => "M{dot.x} {dot.y}h0").join("")}
+  />
 }
 
 // A ram's horn, repeated by the symmetry.

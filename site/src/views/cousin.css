@@ -16,5 +16,11 @@
 .wood { padding: 7px 7px 0; border-radius: 12px }
 .ledge { justify-content: space-between; min-height: 2.9rem }
 
-#cousin-stroke { position: absolute; inset: 0; will-change: transform }
-#cousin-stroke :global(.ring circle) { stroke-width: 0.17 }
+#cousin-stroke { position: absolute; inset: 0; will-change: transform; --rim-width: 0.2 }
+
+@media (max-width: 44rem) {
+  section { display: grid; grid-template-columns: 1fr 64%; gap: 0.5rem; align-items: start }
+  .speaker { flex-direction: column-reverse; gap: 0; align-self: end; align-items: start }
+  #speech { flex: none; margin: 0; font-size: 0.92rem }
+  .ledge { font-size: 0.9rem; line-height: 1 }
+}

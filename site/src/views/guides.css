@@ -4,8 +4,10 @@ path, circle { fill: none; stroke-linecap: round }
 .gap { stroke: #fff6; stroke-width: 2 }
 .gap.blocking { stroke: #ff5c47; stroke-width: 3.5 }
 
-.ring { stroke: white; stroke-width: 0.08 }
-.ring circle { fill: #fff2 }
-.ring path { stroke-width: 0.13 }
-.ring.twin circle { stroke-dasharray: 0.1 0.18; stroke-width: 0.06 }
-.ring.aimed circle { fill: #1b2124e6 }
+.ring path { stroke: white; stroke-width: 0.13 }
+.rim { stroke: #bfe9ff; stroke-width: var(--rim-width, 0.08) }
+.twin .rim { stroke-dasharray: 0.226; stroke-linecap: butt }
+.aimed .rim { fill: #1b2124e6 }
+
+/* This keeps a ring in sight on the calf's white line. */
+.halo { stroke: #12171ad9; stroke-width: calc(var(--rim-width, 0.08) + 0.14) }

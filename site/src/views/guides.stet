@@ -48,7 +48,8 @@ pub view Rings(knot: Knot, at: Point, direction: Direction? = none) {
       class.aimed={direction is not none}
       transform="translate({spot.x} {spot.y}) scale({layout.scale})"
     >
-      <circle r="0.72"/>
+      <circle class="halo" r="0.72"/>
+      <circle class="rim" r="0.72"/>
       if @bowed is some(after) {
         <path class={after.join_at(twin).name} d={sign(after.join_at(twin))}/>
       }
