@@ -14,7 +14,7 @@
 }
 
 .wood { padding: 7px 7px 0; border-radius: 12px }
-.ledge { justify-content: space-between; min-height: 2.9rem }
+.ledge { justify-content: space-between; min-height: 2.9rem; padding-inline: 3px }
 
 #cousin-stroke { position: absolute; inset: 0; will-change: transform; --rim-width: 0.2 }
 

@@ -29,7 +29,8 @@ pub view Help(children: view(), on.close) {
       </ul>
       <p>
         "Make everything one line, in fewer strokes than your cousin. It can always be done. "
-        "Bow where two colors meet, and don’t fear a split, since twins can all be gathered at once."
+        "Bow where two colors meet, and don’t fear a split: one stroke can gather a whole set of "
+        "twin loops. Those share a color, and the camels’ twins have a duller shade of theirs."
       </p>
       <p>"A gap that cuts across a mirror always keeps lines apart. As you aim, those show red."</p>
       <details>

@@ -42,7 +42,8 @@ pub view Slate() {
   live is_aiming = @grip is not none or @hovered is not none or @chosen is not none
 
   fn press(event: PointerEvent) {
-    if event.button != 0 or @grip is not none { return }
+    is_second_finger = @grip is some(held) and held.pointer != event.id
+    if event.button != 0 or is_second_finger { return }
     @grip = Grip { pointer: event.id, swipe: Swipe { from: spot_of(event), to: spot_of(event) } }
   }
 
