@@ -12,14 +12,15 @@ import ./rules/saved { SavedRound }
 import ./rules/symmetry { Symmetry }
 
 // Everyone starts on the same knot, which was picked for its looks.
-const first_puzzle = deal(:rug, :quarter_turn, seed: 12)
+const first_round = SavedRound.of(Round(deal(:rug, :quarter_turn, seed: 12)))
 
 const seed_count = 1_000_000_000
 
 // Each tab works on its own round, and a new tab starts from the one that was changed last.
-live last_saved = storage.slot("round", SavedRound.of(Round(first_puzzle)))
+live last_saved = storage.slot("round", first_round)
 
-pub var round = @last_saved.value.restored() else Round(first_puzzle)
+pub var round =
+  @last_saved.value.restored() else first_round.restored() else panic("the first round is sound")
 
 // Whole rounds are kept, so that Undo also brings back a knot that was swapped for a new one.
 pub var history = History<Round>.new()

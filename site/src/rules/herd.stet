@@ -28,7 +28,7 @@ pub fn Herd.lines(self) -> List<Line> {
 }
 
 pub fn Herd.of(knot: Knot) -> Herd {
-  // The count is 1 just when the mother's line takes in the calf's and every other piece.
+  claim every visit in result.mother.visits { visit.join == knot.join_at(visit.step.to) }
   claim (result.calf is none) == result.mother.has(calf_step)
   claim if result.calf is none {
     result.strays.is_empty() == every step in knot.frame.steps() { result.mother.has(step) }
@@ -65,7 +65,13 @@ fn mark(edit seen: Set<Step>, line: Line) {
   for visit in line.visits { seen.add(visit.step) }
 }
 
-pub fn is_one_line(knot: Knot) -> Bool { Herd.of(knot).line_count() == 1 }
+pub fn is_one_line(knot: Knot) -> Bool {
+  // The mother's line takes in the calf's, and every other piece of the frame.
+  spec mother = Herd.of(knot).mother
+  claim result == (mother.has(calf_step) and every step in knot.frame.steps() { mother.has(step) })
+
+  Herd.of(knot).line_count() == 1
+}
 
 // Roughly how many strokes a knot still needs. The count of lines is a worse guide, since a good
 // stroke may turn two lines into two twins, or only mend a gap across a mirror.
