@@ -8,6 +8,22 @@ with test_tabs
 test "the page opens on a woven knot of seven lines" {
   tab = open_tab("/")
   expect lines_drawn(tab) == 7 and tally(tab) == "7 0 4"
+
+  // Ochre and white come first, and the five strays are four twins and one other.
+  colors = attributes(tab, "#drawing-0 path", "stroke")
+  expect colors[..2] == ["#e9a93f", "#f8f4e8"] and Set.of(colors).size == 4
+}
+
+test "a gap's dash lies the way that the bow went, and bowing along it closes the gap" {
+  tab = open_tab("/")
+  dash = css(".gap[d^='M300.0,260.0']")
+  tab.press_in(css(".face"), "up")
+  tab.click("Bow across")
+  expect tab.attribute(dash, "d") == "M300.0,260.0m-6 0h12"
+  tab.click("Bow down")
+  expect tab.attribute(dash, "d") == "M300.0,260.0m0-6v12"
+  tab.click("Bow down")
+  expect tab.count(dash) == 0 and tally(tab) == "7 3 4"
 }
 
 test "the drawing and the tally follow each swipe" {

@@ -59,6 +59,9 @@ test "a new knot ends her showing, even if she needs fewer strokes for it" {
   tab = open_tab("/")
   for button in ["Show me", "Back", "Show me", "Next", "Next", "Next", "Next"] { tab.click(button) }
   expect tab.is_visible("Thanks") and tally(tab) == "7 0 4"
+  tab.click("Back")
+  expect tab.texts(css("#progress")) == ["3 of 4, down"]
+  tab.click("Next")
   tab.click("Amulet")
   expect speech(tab) == "Done! I did it in three strokes."
   expect lines_drawn(tab, cousin_drawing, :amulet) == 1
