@@ -24,20 +24,45 @@ aside { display: flex; flex-direction: column; gap: 0.75rem; grid-area: aside }
 }
 
 h1 { color: var(--red); font-size: 2.9rem; line-height: 1; letter-spacing: -0.02em }
-h1 span { display: block; color: var(--ink); font-size: 0.68em; font-style: italic; font-weight: 400 }
+h1 span {
+  display: block;
+  color: var(--ink);
+  font-size: 0.68em;
+  font-style: italic;
+  font-weight: 400;
+}
 header p { margin-top: 0.75rem; color: var(--soft-ink); font-size: 1.05rem; line-height: 1.45 }
 
 b { padding: 0 0.35em; border-radius: 4px; background: #252d31 }
 .ochre { color: #e9a93f }
 .white { color: #f8f4e8 }
 
-.tally { display: grid; grid-template-columns: 1fr 1.3fr 1fr; margin: 0.75rem 0; text-align: center }
+.tally {
+  display: grid;
+  grid-template-columns: 1fr 1.3fr 1fr;
+  margin: 0.75rem 0;
+  text-align: center;
+}
 .tally div { display: flex; flex-direction: column-reverse }
 .tally div + div { border-left: 1px solid var(--seam) }
 .tally dt { color: var(--soft-ink); font-size: 0.95rem; font-weight: 400 }
-.tally dd { margin: 0; font-size: 2.1rem; font-weight: 700; line-height: 1.1; font-variant-numeric: lining-nums }
+.tally dd {
+  margin: 0;
+  font-size: 2.1rem;
+  font-weight: 700;
+  line-height: 1.1;
+  font-variant-numeric: lining-nums;
+}
 
-#news { min-height: 3em; margin-top: 0.75rem; font-size: 1.1rem; font-style: italic; line-height: 1.4; text-align: center; text-wrap: balance }
+#news {
+  min-height: 3em;
+  margin-top: 0.75rem;
+  font-size: 1.1rem;
+  font-style: italic;
+  line-height: 1.4;
+  text-align: center;
+  text-wrap: balance;
+}
 
 .extras { display: flex; gap: 0.5rem; justify-content: center }
 
@@ -51,13 +76,23 @@ b { padding: 0 0.35em; border-radius: 4px; background: #252d31 }
       / minmax(0, 38rem) minmax(16rem, 30%);
   }
 
-  aside { display: grid; grid-template: 1fr 1fr / 18rem minmax(0, 22rem); column-gap: 2rem; align-items: start; justify-content: center }
+  aside {
+    display: grid;
+    grid-template: 1fr 1fr / 18rem minmax(0, 22rem);
+    column-gap: 2rem;
+    align-items: start;
+    justify-content: center;
+  }
   aside > :global(section) { grid-row: span 2 }
   aside > :global(fieldset:first-of-type) { align-self: end }
 }
 
 @media (max-width: 44rem) {
-  main { grid-template: "header" "camels" "work" "aside" "shelf" / minmax(0, 32rem); gap: 0.6rem; padding-top: 0.75rem }
+  main {
+    grid-template: "header" "camels" "work" "aside" "shelf" / minmax(0, 32rem);
+    gap: 0.6rem;
+    padding-top: 0.75rem;
+  }
 
   h1 { font-size: 1.8rem }
   h1 span { display: inline; font-size: 0.85em }

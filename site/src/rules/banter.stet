@@ -1,4 +1,4 @@
-// What the cousin says. Every number in it comes from the strokes that she can show.
+// What the cousin says. Every number in it is counted from real strokes.
 import ./herd { Herd, work_left }
 import ./puzzle { Puzzle }
 import ./round { Round }

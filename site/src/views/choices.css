@@ -1,4 +1,13 @@
-fieldset { display: flex; flex-flow: row nowrap; align-items: stretch; gap: 2px; min-width: 0; margin: 0; padding: 0; border: 0 }
+fieldset {
+  display: flex;
+  flex-flow: row nowrap;
+  align-items: stretch;
+  gap: 2px;
+  min-width: 0;
+  margin: 0;
+  padding: 0;
+  border: 0;
+}
 
 legend {
   margin: 0 0 0.2rem;

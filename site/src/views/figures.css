@@ -25,7 +25,11 @@
 .stitch { stroke: #f8e3b4; stroke-width: 1.6 }
 
 /* A row of round dots, half hidden by the neck, makes its shaggy underside. */
-.mane { stroke: var(--wool); stroke-width: 26; stroke-dasharray: 0 22 0 11 0 11 0 11 0 11 0 11 0 100 }
+.mane {
+  stroke: var(--wool);
+  stroke-width: 26;
+  stroke-dasharray: 0 22 0 11 0 11 0 11 0 11 0 11 0 100;
+}
 
 .eye { animation: blink 5s infinite }
 .calf .eye { animation-duration: 3.7s }

@@ -1,6 +1,6 @@
 .face:focus-visible { outline: 3px solid #ffe2a0; outline-offset: 2px }
 
-/* This gets a layer of its own, so that the chalk's costly filter isn't redrawn as the bow moves. */
+/* With this on a layer of its own, the chalk's costly filter isn't redrawn as the bow moves. */
 #bowing {
   position: absolute;
   inset: 0;

@@ -6,7 +6,7 @@ import ../drawing/layout { slate_size }
 import ../drawing/vector { Vector }
 import ../game
 import ../rules/knot { Direction, Stroke }
-import ../rules/lattice { Join, Point }
+import ../rules/lattice { Point }
 import ./chalk_drawing { ChalkDrawing, own_drawing }
 import ./effects { Puffs, Race }
 import ./guides { Bow, Guides, Rings, describe }
