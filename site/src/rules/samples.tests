@@ -20,3 +20,8 @@ pub data Tangle { frame: Frame, symmetry: Symmetry, picks: List<Pick> }
 pub fn Tangle.knot(self) -> Knot {
   Knot(@frame, @symmetry).after(@picks.map(pick => pick.stroke_in(@frame)))
 }
+
+// Ornaments just as the first version of the page stored them, one to a line.
+const kept_file: [u8] = embed "kept/ornaments.jsonl"
+
+pub const kept_ornaments: List<Text> = kept_file.utf8_lossy().lines().map(line => Text(line))
