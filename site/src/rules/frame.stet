@@ -72,7 +72,11 @@ pub table Frame | title: Str   | plan: [Text] | stray_sets: Int {
 }
 
 // How far the outermost junctions are from the middle.
-pub fn Frame.reach(self) -> Int { @plan.size }
+pub fn Frame.reach(self) -> Int {
+  claim result % 2 == 1
+
+  @plan.size
+}
 
 fn Frame.mark_at(self, dot: Point) -> u8? {
   reach = @reach()
@@ -102,20 +106,79 @@ pub fn Frame.is_on_pen_fence(self, at: Point) -> Bool {
   @is_in_pen(first) != @is_in_pen(second)
 }
 
-pub fn Frame.dots(self) -> List<Point> { @points(spacing: 2).filter(dot => @has_dot(dot)) }
+pub fn Frame.dots(self) -> List<Point> {
+  claim every at: Point {
+    result.has(at) == (at.x % 2 == 0 and at.y % 2 == 0 and @has_dot(at))
+  }
+
+  @points(spacing: 2).filter(dot => @has_dot(dot))
+}
 
 // Every piece of line in the frame, in one of its two directions.
-pub fn Frame.steps(self) -> List<Step> { @dots().flat_map(lattice.steps_round) }
+pub fn Frame.steps(self) -> List<Step> {
+  claim every step in result { @has_piece(step) }
+  claim every step: Step {
+    if @has_piece(step) { result.has(step) != result.has(step.reversed()) }
+  }
+
+  dots = @dots()
+  steps = dots.flat_map(lattice.steps_round)
+  prove every step in steps { step.is_clockwise() }
+  prove every step: Step {
+    if @has_piece(step) { steps.has(step) != steps.has(step.reversed()) }
+  } by {
+    prove dots.has(step.dot())
+    spec round = lattice.steps_round(step.dot())
+    prove every i in 0..4 { steps.has(round[i]) }
+    prove round.has(step) or round.has(step.reversed())
+    prove step.is_clockwise() != step.reversed().is_clockwise()
+  }
+
+  steps
+}
+
+// A piece of line belongs to the frame if it leads to a junction, round one of the frame's dots.
+pub spec fn Frame.has_piece(self, step: Step) -> Bool {
+  step.to.is_junction() and @has_dot(step.dot())
+}
 
 // The junctions that can be bowed, in reading order.
-pub fn Frame.junctions(self) -> List<Point> { @points(spacing: 1).filter(point => @can_bow(point)) }
+pub fn Frame.junctions(self) -> List<Point> {
+  claim every at: Point { result.has(at) == @can_bow(at) }
+
+  @points(spacing: 1).filter(point => @can_bow(point))
+}
 
 fn Frame.points(self, spacing: Int) -> List<Point> {
+  require spacing == 1 or spacing == 2
+  claim every at: Point { result.has(at) == is_on_grid(at, @reach(), spacing) }
+
   reach = @reach()
-  var points = List<Point>()
-  for y in (1 - reach)..reach by spacing {
-    for x in (1 - reach)..reach by spacing { points.push(Point { x, y }) }
+  var points = List<Point>(), y = 1 - reach
+  while y < reach {
+    invariant y > -reach and (spacing == 1 or y % 2 == 0)
+    invariant every at: Point {
+      points.has(at) == (is_on_grid(at, reach, spacing) and at.y < y)
+    }
+
+    var x = 1 - reach
+    while x < reach {
+      invariant x > -reach and (spacing == 1 or x % 2 == 0)
+      invariant every at: Point {
+        points.has(at)
+          == (is_on_grid(at, reach, spacing) and (at.y < y or (at.y == y and at.x < x)))
+      }
+
+      points.push(Point { x, y })
+      x += spacing
+    }
+
+    y += spacing
   }
 
   points
+}
+
+spec fn is_on_grid(at: Point, reach: Int, spacing: Int) -> Bool {
+  at.x.abs() < reach and at.y.abs() < reach and (spacing == 1 or (at.x % 2 == 0 and at.y % 2 == 0))
 }

@@ -27,7 +27,12 @@ pub type Knot {
 }
 
 // A plain plait, in which every junction is crossed.
-pub fn Knot.new(frame: Frame, symmetry: Symmetry) -> Knot { Knot { frame, symmetry } }
+pub fn Knot.new(frame: Frame, symmetry: Symmetry) -> Knot {
+  claim result.frame == frame and result.symmetry == symmetry
+  claim every at: Point { (result.join_at(at) == :crossed) == frame.can_bow(at) }
+
+  Knot { frame, symmetry }
+}
 
 pub fn Knot.join_at(self, at: Point) -> Join {
   if not @frame.can_bow(at) { return at.fence() }
@@ -44,6 +49,8 @@ pub fn Knot.bowed(take self, stroke: Stroke) -> Knot {
     result.join_at(stroke.at) == rejoined(@join_at(stroke.at), stroke.direction)
   }
 
+  claim every at: Point { result.join_at(at) == @struck(@join_at(at), at, stroke) }
+
   var knot = self
   if not @frame.can_bow(stroke.at) { return knot }
   eldest = @symmetry.eldest(stroke.at)
@@ -56,9 +63,28 @@ pub fn Knot.bowed(take self, stroke: Stroke) -> Knot {
 }
 
 pub fn Knot.after(self, strokes: [Stroke]) -> Knot {
+  claim result.frame == @frame and result.symmetry == @symmetry
+  claim every at: Point { result.join_at(at) == @join_after(strokes, at) }
+
   var knot = self
   for stroke in strokes { knot = knot.bowed(stroke) }
   knot
+}
+
+// Follows one junction through some strokes, in order, with no regard to how a knot stores its
+// gaps.
+pub spec fn Knot.join_after(self, strokes: [Stroke], at: Point) -> Join {
+  last = strokes.last() else return @join_at(at)
+  @struck(@join_after(strokes[..strokes.size - 1], at), at, last)
+}
+
+// What a stroke does to the join at a junction. It's felt at each twin, and at a twin that's a
+// quarter turn away, the bow goes the other way.
+pub spec fn Knot.struck(self, join: Join, at: Point, stroke: Stroke) -> Join {
+  is_felt = @frame.can_bow(stroke.at) and @frame.can_bow(at) and @symmetry.are_twins(stroke.at, at)
+  is_turned = at.x.abs() != stroke.at.x.abs()
+  gap: Join = if (stroke.direction == :across) != is_turned { :level } else { :upright }
+  if not is_felt { join } else if join == gap { :crossed } else { gap }
 }
 
 // Every stroke that can be made, counting twins once.

@@ -55,6 +55,11 @@ pub fn Step.dot(self) -> Point {
   if is_even(@to.x) { Point { x: @to.x, y: @from().y } } else { Point { x: @from().x, y: @to.y } }
 }
 
+// Whether the dot is on this step's right.
+pub spec fn Step.is_clockwise(self) -> Bool {
+  @heading.dx() * (@dot().y - @to.y) > @heading.dy() * (@dot().x - @to.x)
+}
+
 // The same piece of line, walked the other way.
 pub fn Step.reversed(self) -> Step {
   heading = Heading { is_east: not @heading.is_east, is_south: not @heading.is_south }
