@@ -1,6 +1,8 @@
 import json
 import test_tabs { css, open_tab }
 import ./playing { lines_drawn, paths, swipe, swipe_all, tally, winning_strokes }
+import ./rules/herd { is_one_line }
+import ./rules/knot { Knot }
 import ./rules/samples { across }
 
 with test_tabs
@@ -63,7 +65,10 @@ test "a saved round whose solution has been tampered with is dropped" {
   tab = open_tab("/")
   honest = SavedRound.of(Round(deal(:amulet, :mirror, 1)))
   forged = SavedRound { ..honest, cousin_strokes: honest.shortcut[..1], shortcut: [] }
-  tab.store(:local, "round", each(json.encode(forged), "not a round"))
+  idle = [across(3, 4), across(3, 4)]
+  padded = SavedRound { ..honest, cousin_strokes: honest.cousin_strokes + idle }
+  expect is_one_line(Knot(:amulet, :mirror).after(padded.start + padded.cousin_strokes))
+  tab.store(:local, "round", each(json.encode(forged), json.encode(padded), "not a round"))
   tab.reload()
   expect tally(tab) == "7 0 4"
 }

@@ -26,3 +26,15 @@ test "a boast that isn't a solution, or that can't be beaten, is refused" {
   expect Puzzle.checked(start, cousin + [across(0, 0)], shortcut) is none
   expect Puzzle.checked(start, shortcut, shortcut) is none
 }
+
+test "strokes that are made after there's one line don't count, for the cousin or the shortcut" {
+  dealt = deal(:rug, :mirrors, 1)
+  (start, cousin, shortcut) = (dealt.start, dealt.cousin_strokes, dealt.shortcut)
+
+  // Bowing a crossing twice leaves it as it was.
+  idle = [across(5, 6), across(5, 6)]
+  for strokes in [cousin + idle, shortcut + idle] { expect herd.is_one_line(start.after(strokes)) }
+  expect Puzzle.checked(start, idle + cousin, shortcut)?.cousin_score() == cousin.size + 2
+  expect Puzzle.checked(start, cousin + idle, shortcut) is none
+  expect Puzzle.checked(start, idle + cousin, shortcut + idle) is none
+}
