@@ -2,6 +2,7 @@
 import ./herd { is_one_line }
 import ./knot { Knot, Stroke }
 import ./puzzle { Puzzle }
+import ./lattice { Point }
 
 pub type Verdict = won | tied | lost
 
@@ -11,13 +12,29 @@ pub type Round {
   pub readonly strokes: List<Stroke> = [],
   pub readonly score: Int? = none,
 }
+  claim every stroke in @strokes { @puzzle.start.frame.can_bow(stroke.at) }
   claim if @score is some(score) {
     0 < score <= @strokes.size and is_one_line(@puzzle.start.after(@strokes[..score]))
   }
+  // Nobody who has made one line goes without a score, or is charged for later strokes.
+  claim every made in 0..=@strokes.size {
+    if is_one_line(@puzzle.start.after(@strokes[..made])) {
+      @score is some(score) and score <= made
+    }
+  }
 
-pub fn Round.new(take puzzle: Puzzle) -> Round { Round { puzzle } }
+pub fn Round.new(take puzzle: Puzzle) -> Round {
+  claim identical(result.puzzle, puzzle) and result.strokes.is_empty()
 
-pub fn Round.knot(self) -> Knot { @puzzle.start.after(@strokes) }
+  Round { puzzle }
+}
+
+pub fn Round.knot(self) -> Knot {
+  claim result.frame == @puzzle.start.frame and result.symmetry == @puzzle.start.symmetry
+  claim every at: Point { result.join_at(at) == @puzzle.start.join_after(@strokes, at) }
+
+  @puzzle.start.after(@strokes)
+}
 
 pub fn Round.knot_before_last_stroke(self) -> Knot {
   require not @strokes.is_empty()
@@ -28,6 +45,7 @@ pub fn Round.knot_before_last_stroke(self) -> Knot {
 // A stroke that misses the knot isn't counted.
 pub fn Round.bow(edit self, stroke: Stroke) {
   spec lands = (old @puzzle).start.frame.can_bow(stroke.at)
+  claim identical(@puzzle, old @puzzle)
   claim @strokes == if lands { old @strokes + [stroke] } else { old @strokes }
   claim if old @score is not none { @score == old @score }
   claim if lands and old @score is none and is_one_line(@knot()) { @score == @strokes.size }
@@ -38,6 +56,16 @@ pub fn Round.bow(edit self, stroke: Stroke) {
 }
 
 pub fn Round.verdict(self) -> Verdict? {
+  claim (result is none) == (@score is none)
+  claim (result == :won) == (@score is some(score) and score < @puzzle.cousin_strokes.size)
+  claim (result == :tied) == (@score == @puzzle.cousin_strokes.size)
+
   (yours, hers) = (try @score, @puzzle.cousin_score())
   if yours < hers { :won } else if yours == hers { :tied } else { :lost }
+}
+
+// Whoever copies the cousin ties with her, and whoever finds the shortcut wins.
+pub proof fn the_cousin_can_be_matched_and_beaten(round: Round) {
+  claim if round.strokes == round.puzzle.cousin_strokes { round.verdict() == :tied }
+  claim if round.strokes == round.puzzle.shortcut { round.verdict() == :won }
 }

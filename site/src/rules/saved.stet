@@ -30,6 +30,11 @@ pub fn SavedRound.of(round: Round) -> SavedRound {
 }
 
 pub fn SavedRound.restored(self) -> Round? {
+  claim if result is some(round) {
+    round.puzzle.cousin_strokes == @cousin_strokes
+      and round.strokes == @strokes.filter(stroke => @frame.can_bow(stroke.at))
+  }
+
   start = Knot(@frame, @symmetry).after(@start)
   var round = Round(try Puzzle.checked(start, @cousin_strokes, @shortcut))
   for stroke in @strokes { round.bow(stroke) }

@@ -8,6 +8,14 @@ test "a round comes back as it was" (symmetry: Symmetry, seed: u8, picks: List<P
   expect json.decode<SavedRound>(json.encode(SavedRound.of(round))).restored() == round
 }
 
+test "a won and reshaped round comes back with its score, in every frame and symmetry" {
+  dealt = deal(each(Frame.all), each(Symmetry.all), 3)
+  var round = Round(dealt)
+  for stroke in dealt.shortcut + dealt.cousin_strokes { round.bow(stroke) }
+  expect round.score == dealt.shortcut.size
+  expect json.decode<SavedRound>(json.encode(SavedRound.of(round))).restored() == round
+}
+
 test "made-up strokes count only if they land on the knot" (strokes: List<Stroke>) {
   saved = SavedRound { ..SavedRound.of(Round(deal(:amulet, :mirrors, 1))), strokes }
   landed = strokes.filter(stroke => Frame.amulet.junctions().has(stroke.at))
