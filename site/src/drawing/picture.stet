@@ -40,7 +40,7 @@ pub fn marks_of(knot: Knot) -> List<Mark> {
 }
 
 fn mark(line: Line, chalk: Chalk, layout: Layout) -> Mark {
-  path = strands_of(line, layout).map(strand => strand.path).join("")
+  path = strands_of(line, layout).map(strand => strand.path()).join("")
   Mark { path, chalk, width: line_width * layout.scale }
 }
 

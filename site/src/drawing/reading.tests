@@ -6,6 +6,10 @@ import ./vector { Vector }
 // The points at which a strand's curves begin and end.
 pub data Traced { points: List<Vector>, is_closed: Bool }
 
+pub fn Traced.tips(self) -> List<Vector> {
+  if @is_closed { [] } else { [@points[0], @points[@points.size - 1]] }
+}
+
 pub fn read_strands(path: Str) -> List<Traced> {
   path.split('M').list()[1..].map(strand => Traced {
     points: strand.replace("Z", "").split('C').list().map(last_point),
@@ -34,7 +38,7 @@ pub fn count_woven_lines(path: Str, frame: Frame) -> Int {
       continue
     }
 
-    tips = [strand.points[0], strand.points[strand.points.size - 1]]
+    tips = strand.tips()
     [from, to] = tips.filter_map(tip => junction_near(tip, junctions, 0.45 * layout.scale)) else {
       panic("a strand has a loose end")
     }

@@ -1,6 +1,7 @@
 // Turns a line into smooth strands, with a real break wherever it passes under another.
 import ../rules/lattice { Heading }
 import ../rules/line { Line, Visit }
+import ../rules/stretch { Stretch, is_ring, is_unbroken, stretches_of, visit_at }
 import ./layout { Layout }
 import ./vector { Vector }
 
@@ -11,34 +12,68 @@ const break_reach = 0.36
 // With handles of this share of its chord, a curve round a corner is a quarter of a circle.
 const handle_share = 0.39
 
-// A stretch of a line between two breaks. `from` and `to` are shares of the way round the line.
-pub data Strand { path: Text, from: F64, to: F64 }
-
-pub fn strands_of(line: Line, layout: Layout) -> List<Strand> {
-  count = line.visits.size
-  first_under = line.visits.find_where(visit => visit.move() == :under)
-  first = first_under else 0
-  var strands = List<Strand>(), path = "", begun: Int = first
-  for index in first..(first + count) {
-    (visit, next) = (line.visits[index % count], line.visits[(index + 1) % count])
-    curve = curve_between(visit, next, layout)
-    if path.is_empty() { path = "M{curve.start.svg()}" }
-    path.add("C{curve.pull_start.svg()} {curve.pull_end.svg()} {curve.end.svg()}")
-    if next.move() == :under {
-      strands.push(Strand { path, from: F64(begun) / F64(count), to: F64(index + 1) / F64(count) })
-      (path, begun) = ("", index + 1)
-    }
-  }
-
-  // A line that crosses nothing is one closed strand.
-  if first_under is none { strands.push(Strand { path: "{path}Z", from: 0.0, to: 1.0 }) }
-  strands
+// The chalk for one stretch of a line. `from` and `to` are shares of the way round the line.
+pub type Strand {
+  pub readonly curves: List<Curve>,
+  pub readonly is_closed: Bool,
+  pub readonly from: F64,
+  pub readonly to: F64,
 }
 
 // A cubic Bézier curve.
-type Curve { start: Vector, pull_start: Vector, pull_end: Vector, end: Vector }
+pub data Curve { start: Vector, pull_start: Vector, pull_end: Vector, end: Vector }
+
+pub fn strands_of(line: Line, layout: Layout) -> List<Strand> {
+  // The chalk is lifted between one stretch and the next, and nowhere else.
+  spec stretches = stretches_of(line)
+  claim result.size == stretches.size
+  claim every i in 0..result.size { traces(result[i].curves, line, stretches[i], layout) }
+  claim every strand in result { strand.is_closed == is_ring(line) }
+
+  (count, is_closed) = (F64(line.visits.size), is_ring(line))
+  stretches_of(line).map(stretch => Strand {
+    curves: curves_along(line, stretch, layout),
+    is_closed,
+    from: F64(stretch.from) / count,
+    to: F64(stretch.to) / count,
+  })
+}
+
+// There's a curve for each step of the stretch, and each meets the next right at their visit.
+pub spec fn traces(curves: [Curve], line: Line, stretch: Stretch, layout: Layout) -> Bool {
+  curves.size == stretch.to - stretch.from and every i in 1..curves.size {
+    spot = layout.place(position(visit_at(line, stretch.from + i)))
+    identical(curves[i - 1].end, spot) and identical(curves[i].start, spot)
+  }
+}
+
+// The strand as an SVG path writes it.
+pub fn Strand.path(self) -> Text {
+  var path = "M{@curves[0].start.svg()}"
+  for curve in @curves {
+    path.add("C{curve.pull_start.svg()} {curve.pull_end.svg()} {curve.end.svg()}")
+  }
+
+  if @is_closed { path.add("Z") }
+  path
+}
+
+fn curves_along(line: Line, stretch: Stretch, layout: Layout) -> List<Curve> {
+  claim if is_unbroken(line, stretch) { traces(result, line, stretch, layout) }
+
+  var curves = List<Curve>()
+  for index in stretch.from..stretch.to {
+    curves.push(curve_between(visit_at(line, index), visit_at(line, index + 1), layout))
+  }
+
+  curves
+}
 
 fn curve_between(visit: Visit, next: Visit, layout: Layout) -> Curve {
+  // A curve stops short only at an end that goes under.
+  claim visit.move() == :under or identical(result.start, layout.place(position(visit)))
+  claim next.move() == :under or identical(result.end, layout.place(position(next)))
+
   (start, end) = (layout.place(position(visit)), layout.place(position(next)))
   chord = (end - start).length()
   var curve = Curve {

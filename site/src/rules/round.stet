@@ -1,8 +1,8 @@
 // The player's work on one puzzle.
 import ./herd { is_one_line }
 import ./knot { Knot, Stroke }
-import ./puzzle { Puzzle }
 import ./lattice { Point }
+import ./puzzle { Puzzle }
 
 pub type Verdict = won | tied | lost
 

@@ -41,7 +41,7 @@ view Runner(knot: Knot, from: Step, chalk: Chalk, share: F64) {
   <g class={chalk.name} stroke={chalk.color} stroke-width={line_width * layout.scale * share}>
     for i, strand in strands_of(Line(knot, from), layout) key i {
       <path
-        d={strand.path}
+        d={strand.path()}
         pathLength="1"
         style.animation-delay="{strand.from * race_seconds}s"
         style.animation-duration="{(strand.to - strand.from) * race_seconds}s"
