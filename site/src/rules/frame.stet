@@ -1,5 +1,5 @@
 // The outlines that a knot can fill.
-import ./lattice { Point, Step }
+import ./lattice { Point, Step, are_same_piece }
 
 // In a plan, `o` is a dot, and `c` is a dot of the pen in which the calf's line starts. A `.` is
 // outside the frame, and a space is a window in it.
@@ -71,9 +71,12 @@ pub table Frame | title: Str   | plan: [Text] | stray_sets: Int {
   roof          | "Roof ring"  | roof_plan    | 3
 }
 
+// Only the proof that a line closes uses this, so raise it if a larger frame is added.
+pub const max_reach = 11
+
 // How far the outermost junctions are from the middle.
 pub fn Frame.reach(self) -> Int {
-  claim result % 2 == 1
+  claim result % 2 == 1 and result <= max_reach
 
   @plan.size
 }
@@ -121,6 +124,12 @@ pub fn Frame.steps(self) -> List<Step> {
     if @has_piece(step) { result.has(step) != result.has(step.reversed()) }
   }
 
+  claim every step: Step {
+    if @has_piece(step) {
+      any listed in result { are_same_piece(listed, step) }
+    }
+  }
+
   dots = @dots()
   steps = dots.flat_map(lattice.steps_round)
   prove every step in steps { step.is_clockwise() }
@@ -134,12 +143,23 @@ pub fn Frame.steps(self) -> List<Step> {
     prove step.is_clockwise() != step.reversed().is_clockwise()
   }
 
+  prove every step: Step {
+    if @has_piece(step) {
+      any listed in steps { are_same_piece(listed, step) }
+    }
+  } by {
+    spec back = step.reversed()
+    prove are_same_piece(back, step) and are_same_piece(step, step)
+    prove steps.has(step) or steps.has(back)
+  }
+
   steps
 }
 
 // A piece of line belongs to the frame if it leads to a junction, round one of the frame's dots.
-pub spec fn Frame.has_piece(self, step: Step) -> Bool {
-  step.to.is_junction() and @has_dot(step.dot())
+pub fn Frame.has_piece(self, step: Step) -> Bool {
+  (to, reach) = (step.to, @reach())
+  -reach <= to.x <= reach and -reach <= to.y <= reach and to.is_junction() and @has_dot(step.dot())
 }
 
 // The junctions that can be bowed, in reading order.

@@ -28,11 +28,16 @@ pub fn Herd.lines(self) -> List<Line> {
 }
 
 pub fn Herd.of(knot: Knot) -> Herd {
-  claim every visit in result.mother.visits { visit.join == knot.join_at(visit.step.to) }
+  claim terminates
+  claim follows(result.mother, knot) and result.mother.takes(mother_step(knot.frame))
+  claim if result.calf is some(calf) { follows(calf, knot) and calf.takes(calf_step) }
+  claim every stray in result.strays { follows(stray, knot) }
   claim (result.calf is none) == result.mother.has(calf_step)
   claim if result.calf is none {
     result.strays.is_empty() == every step in knot.frame.steps() { result.mother.has(step) }
   }
+
+  claim if result.line_count() == 1 { fills(result.mother, knot.frame) }
 
   mother = Line(knot, mother_step(knot.frame))
   calf: Line? = if mother.has(calf_step) { none } else { Line(knot, calf_step) }
@@ -59,6 +64,19 @@ pub fn Herd.of(knot: Knot) -> Herd {
   Herd { mother, calf, strays }
 }
 
+// The line stays in the knot's frame, and takes each junction as the knot has it joined.
+pub spec fn follows(line: Line, knot: Knot) -> Bool {
+  every visit in line.visits {
+    knot.frame.has_piece(visit.step) and visit.join == knot.join_at(visit.step.to)
+  }
+}
+
+pub spec fn fills(line: Line, frame: Frame) -> Bool {
+  every step: Step {
+    if frame.has_piece(step) { line.runs_along(step) }
+  }
+}
+
 fn mark(edit seen: Set<Step>, line: Line) {
   claim every step: Step { seen.has(step) == ((old seen).has(step) or line.takes(step)) }
 
@@ -69,6 +87,7 @@ pub fn is_one_line(knot: Knot) -> Bool {
   // The mother's line takes in the calf's, and every other piece of the frame.
   spec mother = Herd.of(knot).mother
   claim result == (mother.has(calf_step) and every step in knot.frame.steps() { mother.has(step) })
+  claim if result { fills(mother, knot.frame) }
 
   Herd.of(knot).line_count() == 1
 }

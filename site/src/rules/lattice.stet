@@ -66,6 +66,12 @@ pub fn Step.reversed(self) -> Step {
   Step { to: @from(), heading }
 }
 
+pub spec fn are_same_piece(a: Step, b: Step) -> Bool {
+  are_opposed = a.heading.is_east != b.heading.is_east and a.heading.is_south != b.heading.is_south
+  a == b
+    or (are_opposed and a.to.x - b.to.x == a.heading.dx() and a.to.y - b.to.y == a.heading.dy())
+}
+
 // Whether this step goes on top, if it ends at a crossing.
 pub fn Step.is_over(self) -> Bool { (@heading.is_east == @heading.is_south) == is_even(@to.x) }
 

@@ -1,6 +1,7 @@
 // One closed line of a knot, and the proof that it goes over and under by turns.
+import ./frame { max_reach }
 import ./knot { Knot }
-import ./lattice { Join, Point, Step }
+import ./lattice { Join, Point, Step, are_same_piece }
 import ./symmetry { Symmetry }
 
 // What a line does at a junction.
@@ -29,22 +30,63 @@ spec fn leads_to(visit: Visit, step: Step) -> Bool {
 
 // Follows a knot from one step until it comes back there.
 pub fn Line.new(knot: Knot, first: Step) -> Line {
+  require knot.frame.has_piece(first)
+  claim terminates
+  claim never panics
   claim result.visits[0].step == first
+  claim every visit in result.visits { knot.frame.has_piece(visit.step) }
+  claim result.visits.all_distinct(visit => visit.step)
   claim every visit in result.visits { visit.join == knot.join_at(visit.step.to) }
 
+  // No two steps lead to the same one, so the first to come round again is the one it began with.
+  // There are only so many steps in a frame, so that has to happen.
   var visits = List<Visit>(), step = first
   loop {
+    invariant knot.frame.has_piece(step)
+    invariant every visit in visits { knot.frame.has_piece(visit.step) and visit.step != step }
+    invariant every visit in visits { visit.join == knot.join_at(visit.step.to) }
+    invariant every i in 1..visits.size { leads_to(visits[i - 1], visits[i].step) }
+    invariant if visits.size == 0 {
+      step == first
+    } else {
+      visits[0].step == first and leads_to(visits[visits.size - 1], step)
+    }
+
+    invariant visits.all_distinct(visit => visit.step)
+    invariant visits.size <= step_count
+    decreases step_count - visits.size
+
     visit = Visit { step, join: knot.join_at(step.to) }
     visits.push(visit)
+    proof pigeonhole_in_range(visits, other => serial_number(other.step), 0, step_count)
     step = visit.onward()
     if step == first { return Line { visits } }
   }
 }
 
+// Every step of the largest frame has a number of its own, which is less than `step_count`.
+const side = 2 * max_reach + 1
+const step_count = 4 * side * side
+
+spec fn serial_number(step: Step) -> Int {
+  junction = (step.to.y + max_reach) * side + step.to.x + max_reach
+  4 * junction
+    + (if step.heading.is_east { 2 } else { 0 })
+    + (if step.heading.is_south { 1 } else { 0 })
+}
+
 pub fn Line.takes(self, step: Step) -> Bool { @visits.any(visit => visit.step == step) }
 
 // Whether the line runs along this step, in either direction.
-pub fn Line.has(self, step: Step) -> Bool { @takes(step) or @takes(step.reversed()) }
+pub fn Line.has(self, step: Step) -> Bool {
+  claim result == @runs_along(step)
+
+  @takes(step) or @takes(step.reversed())
+}
+
+pub spec fn Line.runs_along(self, step: Step) -> Bool {
+  any visit in @visits { are_same_piece(visit.step, step) }
+}
 
 // A name that a line shares with its twins, and with no other line of the knot.
 pub fn Line.family(self, symmetry: Symmetry) -> (Int, Int) {
