@@ -7,15 +7,32 @@ import ./puzzle { Puzzle }
 import ./sketch { looks_the_part, sketch }
 import ./symmetry { Symmetry }
 
-// The same seed always gives the same puzzle.
-pub fn deal(frame: Frame, symmetry: Symmetry, seed: Int) -> Puzzle {
+// In every frame and symmetry, a third or more of the sketches make a puzzle. So about one deal in
+// ten thousand, at worst, uses up its tries.
+const usual_tries = 20
+
+// A test shows that this seed finds a puzzle for every frame and symmetry.
+const spare_seed = 0
+
+// The same seed always gives the same puzzle. If it has no luck, the player gets the spare one.
+pub fn deal(frame: Frame, symmetry: Symmetry, seed: Int, tries: Size = usual_tries) -> Puzzle {
+  claim terminates
+  claim puzzle_from.calls.size <= tries + usual_tries
   claim result.start.frame == frame and result.start.symmetry == symmetry
 
+  search(frame, symmetry, seed, tries)
+    else search(frame, symmetry, spare_seed, usual_tries)
+    else panic("the spare seed finds a puzzle")
+}
+
+fn search(frame: Frame, symmetry: Symmetry, seed: Int, tries: Size) -> Puzzle? {
   var rng = random.new(seed)
-  loop {
+  for _ in 0..tries {
     start = sketch(frame, symmetry, edit rng)
     if puzzle_from(start, edit rng) is some(found) { return found }
   }
+
+  none
 }
 
 fn puzzle_from(start: Knot, edit rng: Rng) -> Puzzle? {
@@ -33,11 +50,13 @@ fn puzzle_from(start: Knot, edit rng: Rng) -> Puzzle? {
 // Adds strokes that each leave less work, until there's none. Gives none if it gets stuck.
 fn finish(start: Knot, opening: [Stroke], edit rng: Rng) -> List<Stroke>? {
   var strokes: List<Stroke> = opening
-  loop {
+  for _ in 0..=work_left(start.after(opening)) {
     so_far = work_left(start.after(strokes))
     if so_far == 0 { return strokes }
     strokes.push(try find_stroke(start, strokes, edit rng, work => work < so_far))
   }
+
+  none
 }
 
 // A stroke to follow those already made, at a fresh junction, that leaves a wanted amount of work.
