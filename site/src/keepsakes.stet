@@ -1,15 +1,15 @@
 // The ornaments that the player has kept, which every tab shares.
-import json { Json }
 import storage
 import widgets/toasts
+import ./rules/collection { Collection, read_collection }
 import ./rules/round { Round }
 import ./rules/saved { SavedRound }
 
-data Keepsakes is Json { newest_first: List<SavedRound> = [] }
-
-live stored = storage.slot("ornaments", Keepsakes {})
+live stored = storage.slot("ornaments", Collection {}, from_text: read_collection)
 
 pub live ornaments = @stored.value.newest_first
+pub live unreadable_count = @stored.value.unreadable.size
+pub live is_all_unreadable = @stored.is_unreadable
 
 // After a save has failed, the shelf still shows the ornament, but Keep has to be tried again.
 pub fn is_kept(round: Round) -> Bool {
@@ -17,7 +17,8 @@ pub fn is_kept(round: Round) -> Bool {
 }
 
 pub fn keep(round: Round) {
-  insert(SavedRound.of(round), position: 0)
+  ornament = SavedRound.of(round)
+  @stored.change(it => it.insert(ornament, position: 0))
   if not @stored.has_failed {
     toasts.show("It’s with your ornaments, below.", kind: :success)
   }
@@ -27,15 +28,8 @@ pub action rub_out(ornament: SavedRound) {
   overlap if running
 
   position = @ornaments.find(ornament) else return
-  @stored.change(it => it.newest_first.retain(other => other != ornament))
+  @stored.change(it => it.remove(ornament))
   if await toasts.show_with_button("The ornament is rubbed out.", "Put it back") {
-    insert(ornament, position)
+    @stored.change(it => it.insert(ornament, position))
   }
-}
-
-fn insert(ornament: SavedRound, position: Int) {
-  @stored.change(it => {
-    if it.newest_first.has(ornament) { return }
-    it.newest_first.insert(min(position, it.newest_first.size), ornament)
-  })
 }

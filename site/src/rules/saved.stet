@@ -29,6 +29,9 @@ pub fn SavedRound.of(round: Round) -> SavedRound {
   }
 }
 
+// The design alone, which needs no puzzle.
+pub fn SavedRound.knot(self) -> Knot { Knot(@frame, @symmetry).after(@start).after(@strokes) }
+
 pub fn SavedRound.restored(self) -> Round? {
   claim if result is some(round) {
     round.puzzle.cousin_strokes == @cousin_strokes

@@ -20,6 +20,7 @@ test "made-up strokes count only if they land on the knot" (strokes: List<Stroke
   saved = SavedRound { ..SavedRound.of(Round(deal(:amulet, :mirrors, 1))), strokes }
   landed = strokes.filter(stroke => Frame.amulet.junctions().has(stroke.at))
   expect saved.restored()?.strokes == landed
+  expect saved.restored()?.knot() == saved.knot()
 }
 
 // An `o` is a dot, an `x` is a crossing, and `-` and `|` are gaps.

@@ -9,7 +9,11 @@ import ./export { export_drawing }
 
 pub view Shelf() {
   <h2>"Your ornaments"</h2>
-  if keepsakes.ornaments.is_empty() {
+  if keepsakes.is_all_unreadable {
+    <p>"The shelf that’s stored in this browser can’t be read. Keep will start a new one."</p>
+  } else if keepsakes.unreadable_count > 0 {
+    <p>"This page can’t read {keepsakes.unreadable_count} of them."</p>
+  } else if keepsakes.ornaments.is_empty() {
     <p>"None yet. When you like what’s on your slate, press Keep."</p>
   }
   <ul tabindex="-1">
@@ -19,22 +23,25 @@ pub view Shelf() {
   </ul>
 }
 
+// Its design is drawn even if its puzzle no longer checks.
 view Ornament(ornament: SavedRound, number: Int) {
+  live knot = ornament.knot()
   live restored = ornament.restored()
 
-  round = @restored else return
   title = "{ornament.frame.title}, {ornament.symmetry.title.lower_ascii()}"
 
   <li>
     <div class="wood">
-      <div class="stone"><ChalkDrawing number={number} knot={round.knot()} label={title}/></div>
+      <div class="stone"><ChalkDrawing number={number} knot={@knot} label={title}/></div>
       <div class="ledge">
-        <button class="small" on.click={reshape(round)}>"Reshape"</button>
+        if @restored is some(round) {
+          <button class="small" on.click={reshape(round)}>"Reshape"</button>
+        }
         <button
           class="small icon"
           aria-label="Export this ornament"
           data-tip="Export SVG"
-          on.click={export_drawing(number, round.knot())}
+          on.click={export_drawing(number, @knot)}
         >
           <Icon name={icons.download}/>
         </button>
@@ -49,7 +56,7 @@ view Ornament(ornament: SavedRound, number: Int) {
       </div>
     </div>
     <h3>{title}</h3>
-    <p>{caption(round)}</p>
+    <p>{@restored.map(caption) else "Its puzzle is damaged, so it can’t be reshaped."}</p>
   </li>
 }
 

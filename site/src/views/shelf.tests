@@ -1,5 +1,7 @@
+import json
 import test_tabs { css, in_row, open_tab }
 import ../playing { paths, swipe, swipe_all, tally, winning_strokes }
+import ../rules/samples { kept_ornaments }
 
 with test_tabs
 
@@ -58,4 +60,77 @@ test "with the storage full, play goes on and Keep can be tried again" {
   tab.click("Keep")
   tab.reload()
   expect tab.texts(css(".shelf h3")) == [amulet]
+}
+
+fn shelf_of(entries: [Text]) -> Text { `{"newest_first":[` + entries.join(",") + "]}" }
+
+test "a shelf that the first version stored is all there, and knows its own ornaments" {
+  tab = open_tab("/")
+  tab.store(:local, "ornaments", shelf_of(kept_ornaments))
+  expect tab.texts(css(".shelf p")) == [
+    "Joined in 2 to her 3",
+    "Joined in 4 to her 4",
+    "Joined in 4 to her 5, then reshaped",
+    "Not joined yet",
+    "Joined in 5 to her 6",
+  ]
+  tab.click(in_row("Corral, two mirrors", "Reshape"))
+  expect paths(tab) == paths(tab, first_shelf_drawing + 3) and tab.is_disabled("Kept")
+}
+
+test "an entry that can't be read hides no others, and outlasts a save" {
+  (first, last) = (kept_ornaments[0], kept_ornaments[1])
+  damaged =
+    each(first.replace("amulet", "saddle"), first.replace("-3", "1e99"), "\{}", "null", "[7]")
+  tab = open_tab("/")
+  tab.store(:local, "ornaments", shelf_of([first, damaged, last]))
+  tab.reload()
+  expect tab.texts(css(".shelf h3")) == ["Amulet, one mirror", "Felt rug, half turn"]
+
+  tab.click("Keep")
+  tab.click(in_row("Amulet, one mirror", "Rub out"))
+  tab.reload()
+  expect tab.texts(css(".shelf h3")) == [rug, "Felt rug, half turn"]
+  expect tab.is_visible("This page can’t read 1 of them.")
+  expect tab.stored(:local, "ornaments")?.contains("[{damaged}]") == true
+}
+
+test "an entry that was set aside comes back once it can be read, and none is shown twice" {
+  (first, last) = (kept_ornaments[0], kept_ornaments[1])
+  tab = open_tab("/")
+  tab.store(:local, "ornaments", "\{\"newest_first\":[{first}],\"unreadable\":[{last},{first}]}")
+  expect tab.texts(css(".shelf p")) == ["Joined in 2 to her 3", "Joined in 4 to her 4"]
+}
+
+test "an ornament whose puzzle no longer checks keeps its design, and says why it has no score" {
+  sound = kept_ornaments[0]
+  unsolved = json.encode(SavedRound { ..json.decode<SavedRound>(sound), shortcut: [] })
+  tab = open_tab("/")
+  tab.store(:local, "ornaments", shelf_of([sound, unsolved]))
+  notice = "Its puzzle is damaged, so it can’t be reshaped."
+  expect tab.texts(css(".shelf p")) == ["Joined in 2 to her 3", notice]
+  expect tab.count("Reshape") == 1
+
+  design = paths(tab, first_shelf_drawing)
+  expect paths(tab, first_shelf_drawing + 1) == design
+  tab.click(in_row(notice, "Export this ornament"))
+  expect tab.downloads()[0].text().contains(design[0])
+}
+
+test "a shelf that can't be read at all says so, and is set aside when a new one starts" {
+  cut_short = shelf_of(kept_ornaments).first_bytes(900)
+  tab = open_tab("/")
+  tab.store(:local, "ornaments", cut_short)
+  tab.reload()
+  expect tab.has_text(css(".shelf"), "can’t be read")
+  tab.click("Keep")
+  expect tab.texts(css(".shelf p")) == ["Not joined yet"]
+  expect tab.stored(:local, "ornaments.unread") == cut_short
+}
+
+test "an ornament that was stored twice hides no others" {
+  tab = open_tab("/")
+  tab.store(:local, "ornaments", shelf_of(kept_ornaments[..1] + kept_ornaments[..2]))
+  tab.click("Keep")
+  expect tab.texts(css(".shelf h3")) == [rug, "Amulet, one mirror", "Felt rug, half turn"]
 }

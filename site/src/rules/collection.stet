@@ -1,0 +1,63 @@
+// The shelf as it's stored.
+import json { Json, RawJson }
+import ./saved { SavedRound }
+
+// `unreadable` has the entries that are damaged, or that a later version of the page wrote.
+pub data Collection { newest_first: List<SavedRound> = [], unreadable: List<RawJson> = [] }
+Collection is Json { is_saved = true }
+
+// The same, before its entries have been read.
+data Entries is Json { newest_first: List<RawJson> = [], unreadable: List<RawJson> = [] }
+
+pub fn read_collection(text: Str) -> Collection? {
+  if json.try_decode<Collection>(text) is some(whole) and whole.is_tidy() { return whole }
+  entries = try json.try_decode<Entries>(text)
+  sort_out(entries.newest_first + entries.unreadable)
+}
+
+fn Collection.is_tidy(self) -> Bool {
+  @unreadable.is_empty() and Set.of(@newest_first).size == @newest_first.size
+}
+
+// Each entry is read by itself, so a bad one neither hides the others nor is lost at the next save.
+fn sort_out(entries: [RawJson]) -> Collection {
+  claim every entry in entries {
+    match json.try_decode<SavedRound>(entry.text()) {
+      some(ornament) => result.newest_first.has(ornament)
+      none => result.unreadable.has(entry)
+    }
+  }
+
+  var collection = Collection {}
+  for entry in entries {
+    match json.try_decode<SavedRound>(entry.text()) {
+      some(ornament) => collection.insert(ornament, position: collection.newest_first.size)
+      none => collection.unreadable.push(entry)
+    }
+  }
+
+  collection
+}
+
+// An ornament that's there already stays where it is.
+pub fn Collection.insert(edit self, ornament: SavedRound, position: Size) {
+  claim @newest_first.has(ornament)
+  claim if (old @newest_first).has(ornament) { identical(self, old self) }
+  claim @differs_only_in(ornament, old self)
+
+  if @newest_first.has(ornament) { return }
+  @newest_first.insert(min(position, @newest_first.size), ornament)
+}
+
+pub fn Collection.remove(edit self, ornament: SavedRound) {
+  claim not @newest_first.has(ornament)
+  claim @differs_only_in(ornament, old self)
+
+  @newest_first.retain(other => other != ornament)
+}
+
+pub spec fn Collection.differs_only_in(self, ornament: SavedRound, before: Collection) -> Bool {
+  @unreadable == before.unreadable
+    and @newest_first.filter(other => other != ornament)
+      == before.newest_first.filter(other => other != ornament)
+}
