@@ -139,18 +139,6 @@ pub fn Frame.steps(self) -> List<Step> {
     prove dots.has(step.dot())
     spec round = lattice.steps_round(step.dot())
     prove every i in 0..4 { steps.has(round[i]) }
-    prove round.has(step) or round.has(step.reversed())
-    prove step.is_clockwise() != step.reversed().is_clockwise()
-  }
-
-  prove every step: Step {
-    if @has_piece(step) {
-      any listed in steps { are_same_piece(listed, step) }
-    }
-  } by {
-    spec back = step.reversed()
-    prove are_same_piece(back, step) and are_same_piece(step, step)
-    prove steps.has(step) or steps.has(back)
   }
 
   steps

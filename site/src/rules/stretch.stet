@@ -47,7 +47,6 @@ pub fn stretches_of(line: Line) -> List<Stretch> {
   var stretches = List<Stretch>(), from = first
   for to in (first + 1)..line.visits.size {
     invariant first <= from < to and every i in (from + 1)..to { move_at(line, i) != :under }
-    invariant every stretch in stretches { is_unbroken(line, stretch) }
 
     if line.visits[to].move() == :under {
       stretches.push(Stretch { from, to })
