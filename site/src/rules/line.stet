@@ -11,6 +11,9 @@ pub type Move = over | under | turn
 pub data Visit { step: Step, join: Join }
 
 pub fn Visit.move(self) -> Move {
+  // Otherwise a crossing could pass for a turn, and be let off alternating.
+  claim (result == :turn) == (@join != :crossed)
+
   if @join != :crossed { :turn } else if @step.is_over() { :over } else { :under }
 }
 

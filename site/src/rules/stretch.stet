@@ -7,6 +7,7 @@ pub data Stretch { from: Int, to: Int }
 
 pub fn visit_at(line: Line, index: Int) -> Visit {
   require 0 <= index < 2 * line.visits.size
+  claim line.visits.get(index) == result or line.visits.get(index - line.visits.size) == result
 
   line.visits[if index < line.visits.size { index } else { index - line.visits.size }]
 }
