@@ -12,29 +12,51 @@ It's written in Stet, whose pages are experimental. It has only been tried in Ch
 
     stet run --watch                 # serves the page, and needs Node 22.15 or later
     stet prove --thorough
-    stet test --thorough --scripts   # needs Chromium
+    stet test --thorough --scripts   # needs Chromium, and also runs the script in test/
     stet release                     # writes the site to site/dist
 
 ## The rules that it keeps
 
-The proofs cover calls that return. That following a line ends, and that the dealer's search ends, is only tested.
+The proofs cover calls that return, and none is about what a view draws. They take as given which dots a plan has, which junctions can be bowed, and how a line passes through each kind of join. Those are tested.
 
-| Rule | Proved | Only tested |
-|-|-|-|
-| Strands alternate over and under. | Along any line, all the way round, each crossing is the opposite of the one before. Of two strands at a crossing, just one is on top. | That the curves show this. Tests read the SVG paths back, and check that every strand comes out from under one crossing, goes over one, and dives under the next. |
-| Every starting knot can become one line. The cousin's score is a real solution, and can be beaten. | No puzzle can exist without her strokes and a shorter list, which each make one line. The proof rests on a check that runs whenever a puzzle is dealt or loaded. | That the dealer finds a puzzle for every frame and symmetry, and that copying the strokes she shows gives her knot and her score. |
-| One line means one line. | A knot counts as one line just when the mother's line takes in the calf's and every piece of the frame. You get a score only for strokes that made one, and later strokes don't change it. | Listing a frame's pieces, and playing a list of strokes in order. Counts above one are compared with a slow model, and with the drawing. |
-| Twins change together. | A stroke rejoins its junction and that one's twins in a new way, and no others that can be bowed. | That the frames are symmetrical, and that the lines are then true mirror images or turned copies. |
-| The export matches the slate. | Nothing. | The file is the slate's own SVG element, written out. Tests compare its paths, colors and widths with the page's. The aiming marks, puffs and race lie over the slate, and aren't exported. |
+**Strands alternate over and under.**
+- *Proved:* along any line, all the way round, each crossing is the opposite of the one before. Of two strands at a crossing, just one is on top. A line is cut into strands wherever it goes under and nowhere else, and goes over just once between two cuts. A strand's curves meet at each junction in between.
+- *Only tested:* the shape of the curves, that a cut leaves a break wide enough to see, and writing every line as SVG. Tests read the paths back, and check the weave and each junction's join.
 
-Gestures, keys, Undo, saving, the shelf, the camels' mood and what the cousin says are tested. The fiddle is only tested to play without an error, and nobody has listened to it. The shorter solution isn't always the shortest.
+**Every starting knot can become one line. The cousin's score is a real solution, and can be beaten.**
+- *Proved:* no puzzle can exist without her strokes and a shorter list, each of which makes one line at its last stroke and no sooner. Her score is the count of those strokes. Copying them ties with her, and the shorter list wins.
+- *Checked at run time:* that proof rests on a check of each puzzle as it's dealt or loaded, which is proved to refuse no sound one.
+- *Only tested:* what she says, and the strokes that her slate shows. The shorter list isn't always the shortest.
+
+**Dealing a knot ends.**
+- *Proved:* a deal ends, after at most 40 sketches, and its knot has the frame and symmetry that were asked for.
+- *Only tested:* that it ends with a puzzle. After 20 sketches it falls back on a spare seed, which is tried in every frame and symmetry, as is how often a sketch succeeds.
+
+**One line means one line, and your score is exact.**
+- *Proved:* a line that starts in the frame stays in it, follows the knot's joins, and closes. A knot counts as one line just when the mother's line takes in the calf's and every piece of the frame. Your score is the count at which you first made one line, you win just if it's lower than hers, and a stroke never changes the puzzle.
+- *Checked at run time:* that a line starts in the frame.
+- *Only tested:* counts above one, against a slow model and the drawing.
+
+**Twins change together.**
+- *Proved:* a stroke rejoins its junction and that one's twins in a new way, and no others. After a list of strokes, each junction is as the strokes at it and its twins, in order, have left it.
+- *Only tested:* that the frames are symmetrical, and that the lines are then true mirror images or turned copies.
+
+**The export matches the slate.**
+- *Only tested:* the file is the slate's own SVG element, written out. Each of its elements and attributes is compared with the page's, in every frame and symmetry. A script compares their pixels on the built page, for five samples at three screen widths, on the slate and the shelf. The aiming marks, puffs, race and rounded corners aren't part of the drawing, and aren't exported.
+
+**What you keep stays as you kept it.**
+- *Proved:* adding an ornament to the shelf, or taking one off, leaves the others as they were and in order. When a shelf's entries are sorted out, each is either read or set aside, and none is dropped.
+- *Only tested:* the browser's storage, and that a saved round comes back the same. An ornament is rebuilt from its strokes, so **a frame's plan must never change**. Samples in site/src/rules/kept pin the shape of one in each frame.
+- *Also only tested:* an entry that can't be read is counted above the shelf, and stays stored. An ornament whose puzzle no longer checks is drawn and can be exported, but not reshaped. If the whole shelf can't be read, the page says so, and Keep starts a new one. A current round that doesn't check gives way to the first knot.
+
+Gestures, keys, Undo and the camels' mood are tested. The fiddle is only tested to play without an error, and nobody has listened to it.
 
 ## The code
 
 | In site/src | What it has |
 |-|-|
-| rules/ | The lattice, frames, symmetries, lines, the dealer and the score. It has no vars or views, and all the claims. Start at lattice.stet. |
-| drawing/ | Plain geometry: curves, colors, aiming and the camels' poses. |
+| rules/ | The lattice, frames, symmetries, lines, the dealer, the score and what's stored. It has no vars or views, and most of the claims. Start at lattice.stet. |
+| drawing/ | Plain geometry: curves, colors, aiming and the camels' poses. The other claims are in strands.stet. |
 | views/ | The parts of the page, with their styles. |
 | game.stet, keepsakes.stet, fiddle.stet | The current round, the shelf and the sound. |
 
