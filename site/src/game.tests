@@ -61,6 +61,14 @@ test "a reload keeps the knot, the strokes and the cousin's score" {
   expect paths(tab) == drawn and tally(tab) == counted
 }
 
+test "a reload keeps this tab's strokes, though another tab has dealt a knot since" {
+  (first, second) = (open_tab("/"), open_tab("/"))
+  swipe(first, across(1, 2))
+  second.click("Amulet")
+  first.reload()
+  expect tally(first) == "3 1 4"
+}
+
 test "a saved round whose solution has been tampered with is dropped" {
   tab = open_tab("/")
   honest = SavedRound.of(Round(deal(:amulet, :mirror, 1)))
