@@ -28,7 +28,9 @@ async function serve(request, response) {
 
 // The next five functions run in the browser.
 
+// Without the first line, the tab would keep the round that it had before.
 function store(round) {
+  sessionStorage.clear()
   localStorage.setItem("round", round)
   localStorage.setItem("ornaments", `{"newest_first":[${round}]}`)
 }

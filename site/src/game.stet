@@ -15,12 +15,19 @@ import ./rules/symmetry { Symmetry }
 const first_round = SavedRound.of(Round(deal(:rug, :quarter_turn, seed: 12)))
 
 const seed_count = 1_000_000_000
+const tab_key = "tab-round"
 
 // Each tab works on its own round, and a new tab starts from the one that was changed last.
+live saved_here = storage.slot<SavedRound?>(tab_key, none, area: :session, shows_notice: false)
 live last_saved = storage.slot("round", first_round)
 
-pub var round =
-  @last_saved.value.restored() else first_round.restored() else panic("the first round is sound")
+pub var round = @saved_here.value?.restored()
+  else @last_saved.value.restored()
+  else first_round.restored()
+  else panic("the first round is sound")
+
+// The round is this tab's own from the start, since another tab may replace the one it came from.
+task adopt_round { save_here() }
 
 // Whole rounds are kept, so that Undo also brings back a knot that was swapped for a new one.
 pub var history = History<Round>.new()
@@ -66,4 +73,12 @@ pub fn redo() {
 fn changed(by: Stroke? = none) {
   @fresh_stroke = by
   @last_saved.set(SavedRound.of(@round))
+  save_here()
+}
+
+fn save_here() {
+  @saved_here.set(SavedRound.of(@round))
+
+  // An out-of-date copy would hide the later round in `last_saved`.
+  if @saved_here.has_failed { _ = Storage.set(:session, tab_key, none) }
 }

@@ -76,7 +76,31 @@ test "a saved round whose solution has been tampered with is dropped" {
   idle = [across(3, 4), across(3, 4)]
   padded = SavedRound { ..honest, cousin_strokes: honest.cousin_strokes + idle }
   expect is_one_line(Knot(:amulet, :mirror).after(padded.start + padded.cousin_strokes))
-  tab.store(:local, "round", each(json.encode(forged), json.encode(padded), "not a round"))
+  text = each(json.encode(forged), json.encode(padded), "not a round")
+  tab.store(:local, "round", text)
+  tab.store(:session, tab_key, text)
   tab.reload()
   expect tally(tab) == "7 0 4"
+}
+
+test "a tab whose own round can't be read gets the one that was changed last" {
+  tab = open_tab("/")
+  tab.click("Amulet")
+  tab.store(:session, tab_key, "not a round")
+  tab.reload()
+  expect tally(tab) == "3 0 3"
+}
+
+test "a tab that can't save its own round keeps no older one, and saves again when it can" {
+  (tab, other) = (open_tab("/"), open_tab("/"))
+  expect tab.stored(:session, tab_key) is not none
+  tab.set_storage_full(true)
+  tab.click("Amulet")
+  expect tab.stored(:session, tab_key) is none
+  tab.set_storage_full(false)
+  tab.click("Half turn")
+  dealt = paths(tab)
+  other.click("New knot")
+  tab.reload()
+  expect paths(tab) == dealt
 }
