@@ -2,29 +2,17 @@
 // Compares a picture of the slate with a picture of the file that it exports. A style sheet could
 // make them differ though their markup is the same, and a page test can't see pixels.
 import assert from "node:assert/strict"
-import { once } from "node:events"
 import { mkdtemp, readFile, rm } from "node:fs/promises"
-import { createServer } from "node:http"
 import { tmpdir } from "node:os"
-import { extname, join } from "node:path"
+import { join } from "node:path"
 import { startChromium } from "./support/chromium.mjs"
+import { serveSite } from "./support/site.mjs"
 
 const laptop = { width: 1280, scheme: "light" }
 const devices = [laptop, { width: 800, scheme: "dark" }, { width: 390, scheme: "light" }]
 
 const slate = { drawing: "#drawing-0", button: "Export SVG" }
 const ornament = { drawing: "#drawing-2", button: "Export this ornament" }
-
-const types = { ".html": "text/html", ".js": "text/javascript", ".css": "text/css", ".svg": "image/svg+xml" }
-
-async function serve(request, response) {
-  const { pathname } = new URL(request.url, address)
-  const body = pathname === "/blank.html"
-    ? "<!doctype html>"
-    : await readFile(join(process.env.SITE, pathname)).catch(() => null)
-  response.writeHead(body ? 200 : 404, { "content-type": types[extname(pathname)] ?? "text/plain" })
-  response.end(body)
-}
 
 // The next five functions run in the browser.
 
@@ -91,9 +79,7 @@ async function difference(round, device, { drawing, button }, style = "") {
 }
 
 setTimeout(() => assert.fail("Chromium took too long."), 300_000).unref()
-const server = createServer(serve).listen(0, "127.0.0.1").unref()
-await once(server, "listening")
-const address = `http://127.0.0.1:${server.address().port}`
+const address = await serveSite()
 const profile = await mkdtemp(join(tmpdir(), "camels-"))
 const chromium = startChromium(profile)
 const tab = await chromium.openTab()

@@ -20,6 +20,7 @@ export function startChromium(profile) {
   if (process.getuid?.() === 0) flags.push("--no-sandbox")
   const child = spawn(findChromium(), [...flags, `--user-data-dir=${profile}`], {
     stdio: ["ignore", "ignore", "ignore", "pipe", "pipe"],
+    detached: true,
   })
 
   // A reply is announced under its request's number, and an event under its name.
@@ -83,5 +84,11 @@ export function startChromium(profile) {
     await once(child, "exit")
   }
 
-  return { openTab, download, stop }
+  // Chromium has a process group of its own, so no part of it is left to finish saving.
+  async function crash() {
+    process.kill(-child.pid, "SIGKILL")
+    await once(child, "exit")
+  }
+
+  return { openTab, download, stop, crash }
 }
