@@ -1,7 +1,8 @@
 // What the player has made should outlast whatever happens to the page, in whichever tab.
 import random
-import test_tabs { BrowserTab, css, open_tab }
+import test_tabs { BrowserTab, css, open_tab, wait }
 import ./playing { paths, tally }
+import ./views/chalk_drawing { first_shelf_drawing }
 
 with test_tabs
 
@@ -45,5 +46,46 @@ test "a slate changes only by what's done in its own tab" {
     }
 
     for i, other in tabs { expect slate(other) == expected[i] }
+  }
+}
+
+type ShelfStep = keep | rub_out | rub_out_and_put_back | crash
+
+fn shelf(tab: BrowserTab) -> List<List<Text>> {
+  List.filled_by(tab.count(css(".shelf li")), place => paths(tab, first_shelf_drawing + place))
+}
+
+// A crash may undo any recent write, except one to the area :unsent.
+fn lose_recent_writes(tab: BrowserTab) {
+  for key in tab.stored_keys(:local) { tab.store(:local, key, none, is_heard: false) }
+  for key in tab.stored_keys(:device) { tab.store(:device, key, none, is_heard: false) }
+}
+
+test "every tab's shelf has just what was kept and not rubbed out, in order, even after a crash" {
+  set_time_limit(120s)
+  var tabs = [open_tab("/"), open_tab("/")], expected = List<List<Text>>()
+  for (which, step) in session(ShelfStep.all[..] + [ShelfStep.keep], each(0..4)) {
+    tab = tabs[which]
+    match step {
+      :keep => {
+        for button in ["Amulet", "One mirror", "New knot", "Keep"] { tab.click(button) }
+        expected.insert(0, paths(tab))
+      }
+      :rub_out | :rub_out_and_put_back => {
+        if expected.is_empty() { continue }
+        place = expected.size / 2
+        tab.click(css(".shelf li:nth-child({place + 1}) [aria-label='Rub out']"))
+        if step == :rub_out { _ = expected.remove(place) } else { tab.click("Put it back") }
+      }
+      :crash => {
+        lose_recent_writes(tab)
+        for other in tabs { other.close() }
+        tabs = [open_tab("/"), open_tab("/")]
+      }
+    }
+
+    // This lets the toasts go.
+    wait(11s)
+    for other in tabs { expect shelf(other) == expected }
   }
 }
