@@ -61,3 +61,13 @@ pub spec fn Collection.differs_only_in(self, ornament: SavedRound, before: Colle
     and @newest_first.filter(other => other != ornament)
       == before.newest_first.filter(other => other != ornament)
 }
+
+// What the shelf shows. The spare copy lacks only the oldest ornaments, so its own come first.
+pub fn ornaments_in(spare: Collection, stored: Collection) -> List<SavedRound> {
+  claim every ornament: SavedRound {
+    result.has(ornament) == (spare.newest_first.has(ornament) or stored.newest_first.has(ornament))
+  }
+
+  spared = Set.of(spare.newest_first)
+  spare.newest_first + stored.newest_first.filter(ornament => not spared.has(ornament))
+}

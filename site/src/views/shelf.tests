@@ -78,6 +78,22 @@ test "a shelf that the first version stored is all there, and knows its own orna
   expect paths(tab) == paths(tab, first_shelf_drawing + 3) and tab.is_disabled("Kept")
 }
 
+test "old ornaments and new keep their order, and the first version would still find them all" {
+  tab = open_tab("/")
+  tab.store(:local, "ornaments", shelf_of(kept_ornaments[..2]))
+  for button in ["Keep", "Amulet", "Keep"] { tab.click(button) }
+  titles: List<Text> = [amulet, rug, "Amulet, one mirror", "Felt rug, half turn"]
+  chosen = each(amulet, rug, "Felt rug, half turn")
+  tab.click(in_row(chosen, "Rub out"))
+  expect tab.texts(css(".shelf h3")) == titles.filter(title => title != chosen)
+  tab.click("Put it back")
+  expect tab.texts(css(".shelf h3")) == titles
+
+  without_spare = open_tab("/", browser: "other")
+  without_spare.store(:local, "ornaments", tab.stored(:local, "ornaments"))
+  expect without_spare.texts(css(".shelf h3")) == titles
+}
+
 test "an entry that can't be read hides no others, and outlasts a save" {
   (first, last) = (kept_ornaments[0], kept_ornaments[1])
   damaged =
