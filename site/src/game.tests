@@ -38,6 +38,17 @@ test "Start over gives the same knot, New knot gives another, and both can be un
   expect paths(tab) == worked and tally(tab) == "3 1 4"
 }
 
+test "New knot never deals the knot that's on the slate, even where there are few to deal" {
+  set_time_limit(120s)
+  tab = open_tab("/")
+  for button in ["Amulet", "Two mirrors"] { tab.click(button) }
+  for _ in 0..60 {
+    before = paths(tab)
+    tab.click("New knot")
+    expect paths(tab) != before
+  }
+}
+
 test "choosing a frame keeps the symmetry, and choosing it again keeps the knot" {
   tab = open_tab("/")
   tab.click("Two mirrors")
