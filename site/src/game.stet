@@ -52,7 +52,8 @@ pub fn bow(stroke: Stroke) {
 }
 
 pub fn deal_new(frame: Frame, symmetry: Symmetry) {
-  put_on_slate(Round(deal(frame, symmetry, Random.below(seed_count))))
+  seed = Random.below(seed_count)
+  put_on_slate(Round(deal(frame, symmetry, seed, previous: @round.puzzle.start)))
 }
 
 pub fn start_over() { put_on_slate(Round(@round.puzzle)) }

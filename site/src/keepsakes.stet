@@ -9,7 +9,8 @@ live stored = storage.slot("ornaments", Collection {}, from_text: read_collectio
 
 // A crash can take the last minute's saves from `stored`, so each ornament is also put here as it's
 // kept. Earlier versions of the page use only `stored`, and so it may have some that this doesn't.
-live spare = storage.slot("spare-ornaments", Collection {}, from_text: read_collection, area: :unsent)
+live spare =
+  storage.slot("spare-ornaments", Collection {}, from_text: read_collection, area: :unsent)
 
 live has_failed = @stored.has_failed or @spare.has_failed
 

@@ -15,10 +15,21 @@ const usual_tries = 20
 const spare_seed = 0
 
 // The same seed always gives the same puzzle. If it has no luck, the player gets the spare one.
-pub fn deal(frame: Frame, symmetry: Symmetry, seed: Int, tries: Size = usual_tries) -> Puzzle {
+pub fn deal(
+  frame: Frame,
+  symmetry: Symmetry,
+  seed: Int,
+  previous: Knot? = none,
+  tries: Size = usual_tries,
+) -> Puzzle {
   claim terminates
   claim puzzle_from.calls.size <= tries + usual_tries
   claim result.start.frame == frame and result.start.symmetry == symmetry
+
+  // The player can see that it's a new knot.
+  claim if previous is some(knot) and knot.frame == frame {
+    any at in frame.junctions() { result.start.join_at(at) != knot.join_at(at) }
+  }
 
   search(frame, symmetry, seed, tries)
     else search(frame, symmetry, spare_seed, usual_tries)
