@@ -11,10 +11,10 @@ import ./symmetry { Symmetry }
 // ten thousand, at worst, uses up its tries.
 const usual_tries = 20
 
-// A test shows that this seed finds a puzzle for every frame and symmetry.
+// A test shows that this seed finds two puzzles for every frame and symmetry, so one is always new.
 const spare_seed = 0
 
-// The same seed always gives the same puzzle. If it has no luck, the player gets the spare one.
+// The same arguments always give the same puzzle. If a seed has no luck, the player gets a spare.
 pub fn deal(
   frame: Frame,
   symmetry: Symmetry,
@@ -31,19 +31,24 @@ pub fn deal(
     any at in frame.junctions() { result.start.join_at(at) != knot.join_at(at) }
   }
 
-  search(frame, symmetry, seed, tries)
-    else search(frame, symmetry, spare_seed, usual_tries)
+  search(frame, symmetry, seed, tries, previous)
+    else search(frame, symmetry, spare_seed, usual_tries, previous)
     else panic("the spare seed finds a puzzle")
 }
 
-fn search(frame: Frame, symmetry: Symmetry, seed: Int, tries: Size) -> Puzzle? {
+fn search(frame: Frame, symmetry: Symmetry, seed: Int, tries: Size, previous: Knot?) -> Puzzle? {
   var rng = random.new(seed)
   for _ in 0..tries {
     start = sketch(frame, symmetry, edit rng)
+    if previous is some(knot) and look_alike(start, knot) { continue }
     if puzzle_from(start, edit rng) is some(found) { return found }
   }
 
   none
+}
+
+fn look_alike(a: Knot, b: Knot) -> Bool {
+  a.frame == b.frame and a.frame.junctions().all(at => a.join_at(at) == b.join_at(at))
 }
 
 fn puzzle_from(start: Knot, edit rng: Rng) -> Puzzle? {

@@ -17,16 +17,19 @@ test "every frame and symmetry deals the knot that the story tells of" {
   }
 }
 
-test "a search that runs out of tries falls back on the spare puzzle" {
+test "a search that runs out of tries falls back on the spare puzzle, or on a second" {
+  set_time_limit(120s)
   (frame, symmetry) = (each(Frame.all), each(Symmetry.all))
-  expect deal(frame, symmetry, 5, tries: 0) == search(frame, symmetry, spare_seed, usual_tries)
+  spare = deal(frame, symmetry, 5, tries: 0)
+  expect spare == search(frame, symmetry, spare_seed, usual_tries, none)
+  expect deal(frame, symmetry, 5, previous: spare.start, tries: 0).start != spare.start
 }
 
 // Otherwise a player would wait out all the tries, and keep getting the spare puzzle.
 test "no frame and symmetry is rarely solved, or keeps giving the same knot" {
   set_time_limit(120s)
   (frame, symmetry) = (each(Frame.all), each(Symmetry.all))
-  found = List.filled_by(24, seed => search(frame, symmetry, seed, 1)).filter_map(it => it)
+  found = List.filled_by(24, seed => search(frame, symmetry, seed, 1, none)).filter_map(it => it)
   expect found.size >= 4
   expect found.any(puzzle => puzzle.start != found[0].start)
 }
