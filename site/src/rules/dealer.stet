@@ -23,7 +23,7 @@ pub fn deal(
   tries: Size = usual_tries,
 ) -> Puzzle {
   claim terminates
-  claim puzzle_from.calls.size <= tries + usual_tries
+  claim sketch.sketch.calls.size <= tries + 20 and puzzle_from.calls.size <= tries + 20
   claim result.start.frame == frame and result.start.symmetry == symmetry
 
   // The player can see that it's a new knot.
