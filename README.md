@@ -6,14 +6,23 @@ A knot puzzle in chalk. The mother camel's line is ochre, her calf's is white, a
 - **Show me** has your cousin go through her solution on her own slate.
 - **Choose** among five frames and four symmetries. Each choice deals a new knot.
 - **Undo** takes back a stroke and its place in the count, or brings back the last knot. Your score is the count when you first made one line, and reshaping after that is free.
-- **Keep** puts a design on your shelf, and **Export SVG** saves it as a file. The shelf and the current knot are stored in your browser.
+- **Keep** puts a design on your shelf, and **Export SVG** saves it as a file. The shelf and the current knot are stored in your browser. Tabs share the shelf, but each has its own slate, and a new tab starts from the one that was changed last.
 
 It's written in Stet, whose pages are experimental. It has only been tried in Chromium.
 
     stet run --watch                 # serves the page, and needs Node 22.15 or later
     stet prove --thorough
-    stet test --thorough --scripts   # needs Chromium, and also runs the script in test/
+    stet test --thorough --scripts   # needs Chromium, and also runs the scripts in test/
     stet release                     # writes the site to site/dist
+
+## Questions for the owner
+
+The spec doesn't settle these.
+
+- **Should Show me give away a win?** The cousin's first stroke is just for looks, and she says so. Copying the rest beats her. The dealer could insist on a detour that can't be skipped.
+- **Should a design that was never kept be harder to lose?** Undo's history ends at a reload, and with it any knot that a new one replaced. Closing a tab loses its slate if another tab was used since, and a crash can take the last minute's strokes. A list of recent slates could save all three.
+- **Should Keep recover by itself in two tabs?** If a save fails and another tab then changes the shelf, Keep goes on failing in the first tab until a reload, which drops the ornaments that weren't saved. Storing each ornament by itself would mend that, but earlier builds couldn't read them.
+- **Should damaged data be the player's to deal with?** An unreadable entry can't be rubbed out, and a current round that doesn't check is replaced without a word.
 
 ## The rules that it keeps
 
@@ -29,8 +38,8 @@ The proofs cover calls that return, and none is about what a view draws. They ta
 - *Only tested:* what she says, and the strokes that her slate shows. The shorter list isn't always the shortest.
 
 **Dealing a knot ends.**
-- *Proved:* a deal ends, after at most 40 sketches, and its knot has the frame and symmetry that were asked for.
-- *Only tested:* that it ends with a puzzle. After 20 sketches it falls back on a spare seed, which is tried in every frame and symmetry, as is how often a sketch succeeds.
+- *Proved:* a deal ends, within 20 sketches more than the tries that it's given. Its knot has the frame and symmetry that were asked for, and looks different from the one that it's told to replace.
+- *Only tested:* that it ends with a puzzle, and that the page tells it the last starting knot. After 20 tries it falls back on a spare seed, which is tried in every frame and symmetry, as is how often a sketch succeeds.
 
 **One line means one line, and your score is exact.**
 - *Proved:* a line that starts in the frame stays in it, follows the knot's joins, and closes. A knot counts as one line just when the mother's line takes in the calf's and every piece of the frame. Your score is the count at which you first made one line, you win just if it's lower than hers, and a stroke never changes the puzzle.
@@ -45,8 +54,8 @@ The proofs cover calls that return, and none is about what a view draws. They ta
 - *Only tested:* the file is the slate's own SVG element, written out. Each of its elements and attributes is compared with the page's, in every frame and symmetry. A script compares their pixels on the built page, for five samples at three screen widths, on the slate and the shelf. The aiming marks, puffs, race and rounded corners aren't part of the drawing, and aren't exported.
 
 **What you keep stays as you kept it.**
-- *Proved:* adding an ornament to the shelf, or taking one off, leaves the others as they were and in order. When a shelf's entries are sorted out, each is either read or set aside, and none is dropped.
-- *Only tested:* the browser's storage, and that a saved round comes back the same. An ornament is rebuilt from its strokes, so **a frame's plan must never change**. Samples in site/src/rules/kept pin the shape of one in each frame.
+- *Proved:* adding an ornament to the shelf, or taking one off, leaves the others as they were and in order. When a shelf's entries are sorted out, each is either read or set aside, and none is dropped. The shelf has a spare copy, and its list has just the ornaments that are in either.
+- *Only tested:* the browser's storage, that a saved round comes back the same, and that each tab keeps its slate through a reload. A script kills the browser after Keep, and finds the ornament again by the spare copy. One that was rubbed out just before a crash may come back. An ornament is rebuilt from its strokes, so **a frame's plan must never change**. Samples in site/src/rules/kept pin the shape of one in each frame.
 - *Also only tested:* an entry that can't be read is counted above the shelf, and stays stored. An ornament whose puzzle no longer checks is drawn and can be exported, but not reshaped. If the whole shelf can't be read, the page says so, and Keep starts a new one. A current round that doesn't check gives way to the first knot.
 
 Gestures, keys, Undo and the camels' mood are tested. The fiddle is only tested to play without an error, and nobody has listened to it.
