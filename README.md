@@ -15,14 +15,13 @@ It's written in Stet, whose pages are experimental. It has only been tried in Ch
     stet test --thorough --scripts   # needs Chromium, and also runs the scripts in test/
     stet release                     # writes the site to site/dist
 
-## Questions for the owner
+## Limits
 
-The spec doesn't settle these.
-
-- **Should Show me give away a win?** The cousin's first stroke is just for looks, and she says so. Copying the rest beats her. The dealer could insist on a detour that can't be skipped.
-- **Should a design that was never kept be harder to lose?** Undo's history ends at a reload, and with it any knot that a new one replaced. Closing a tab loses its slate if another tab was used since, and a crash can take the last minute's strokes. A list of recent slates could save all three.
-- **Should Keep recover by itself in two tabs?** If a save fails and another tab then changes the shelf, Keep goes on failing in the first tab until a reload, which drops the ornaments that weren't saved. Storing each ornament by itself would mend that, but earlier builds couldn't read them.
-- **Should damaged data be the player's to deal with?** An unreadable entry can't be rubbed out, and a current round that doesn't check is replaced without a word.
+- **Keep is how a design is made to last.** Undo's history ends at a reload, and with it any knot that a new one replaced. Closing a tab loses its slate if another tab was used since, and a crash can take the last minute's strokes.
+- **After a failed save, Keep may need a reload.** That happens if another tab then changes the shelf. The page says that saving failed, and the reload drops the ornaments that weren't saved.
+- **An unreadable entry stays stored and counted,** and can't be rubbed out. A damaged round gives way to the first knot, unless the round that was changed last in any tab is sound.
+- **A frame's plan never changes,** since ornaments are rebuilt from their strokes. A different plan would be a new frame.
+- **The largest deals, and rounds of hundreds of strokes, take a while.** A shelf of 30 unsolved Roof ring ornaments, of 200 strokes each, loads in about four seconds.
 
 ## The rules that it keeps
 
@@ -55,8 +54,8 @@ The proofs cover calls that return, and none is about what a view draws. They ta
 
 **What you keep stays as you kept it.**
 - *Proved:* adding an ornament to the shelf, or taking one off, leaves the others as they were and in order. When a shelf's entries are sorted out, each is either read or set aside, and none is dropped. The shelf has a spare copy, and its list has just the ornaments that are in either.
-- *Only tested:* the browser's storage, that a saved round comes back the same, and that each tab keeps its slate through a reload. A script kills the browser after Keep, and finds the ornament again by the spare copy. One that was rubbed out just before a crash may come back. An ornament is rebuilt from its strokes, so **a frame's plan must never change**. Samples in site/src/rules/kept pin the shape of one in each frame.
-- *Also only tested:* an entry that can't be read is counted above the shelf, and stays stored. An ornament whose puzzle no longer checks is drawn and can be exported, but not reshaped. If the whole shelf can't be read, the page says so, and Keep starts a new one. A current round that doesn't check gives way to the first knot.
+- *Only tested:* the browser's storage, that a saved round comes back the same, and that each tab keeps its slate through a reload. A script kills the browser after Keep, and finds the ornament again by the spare copy. One that was rubbed out just before a crash may come back. Samples in site/src/rules/kept pin the shape of an ornament in each frame.
+- *Also only tested:* an entry that can't be read is counted above the shelf, and stays stored. An ornament whose puzzle no longer checks is drawn and can be exported, but not reshaped. If the whole shelf can't be read, the page says so, and Keep starts a new one. A current round that doesn't check is replaced, as the limits say.
 
 Gestures, keys, Undo and the camels' mood are tested. The fiddle is only tested to play without an error, and nobody has listened to it.
 
