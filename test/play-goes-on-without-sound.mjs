@@ -1,0 +1,72 @@
+#!/usr/bin/env node
+// Makes the browser's sound throw, which a page test can't do, and plays on.
+import assert from "node:assert/strict"
+import { load, loadAfresh, swipe, tally, withTab } from "./support/playing.mjs"
+
+// The next two functions run in the browser.
+
+// From now on, whichever part of Web Audio is named by `sound.broken` throws.
+function rigSound() {
+  window.sound = { broken: null, errors: [] }
+  addEventListener("error", event => sound.errors.push(event.message))
+  addEventListener("unhandledrejection", event => sound.errors.push(String(event.reason)))
+
+  function rigged(name, real) {
+    const trap = how => (...values) => {
+      if (sound.broken === name) throw new DOMException(`${name} is broken.`, "NotSupportedError")
+      return how(...values)
+    }
+    return new Proxy(real, { apply: trap(Reflect.apply), construct: trap(Reflect.construct) })
+  }
+
+  const isAudio = name => /^(Base)?Audio/.test(name) || (/Node$/.test(name) && AudioNode.isPrototypeOf(window[name]))
+  for (const type of Object.getOwnPropertyNames(window).filter(isAudio)) {
+    const { constructor, ...members } = Object.getOwnPropertyDescriptors(window[type].prototype)
+    for (const [name, member] of Object.entries(members)) {
+      for (const part of ["value", "get", "set"]) {
+        if (typeof member[part] === "function") member[part] = rigged(`${type}.${name}`, member[part])
+      }
+      Object.defineProperty(window[type].prototype, name, member)
+    }
+    window[type] = rigged(type, window[type])
+  }
+}
+
+function look() {
+  return {
+    errors: sound.errors,
+    words: document.body.innerText,
+    camels: document.querySelector("#camels").ariaLabel,
+  }
+}
+
+const cousinStrokes = [[6, 3, "down"], [1, 2, "down"], [5, 6, "down"], [1, 4, "across"]]
+
+await withTab(async tab => {
+  const breakOnly = part => tab.run(name => { sound.broken = name }, part)
+
+  async function begin() {
+    await loadAfresh(tab)
+    await tab.run(rigSound)
+  }
+
+  // There's no sound from the first note on.
+  await begin()
+  await breakOnly("AudioContext")
+  await swipe(tab, 0, -1, "across")
+  assert.equal(await tally(tab), "11 1 4")
+  assert.deepEqual((await tab.run(look)).errors, [])
+  await load(tab)
+  assert.equal(await tally(tab), "11 1 4")
+
+  // It fails when the lullaby is to begin.
+  await begin()
+  for (const stroke of cousinStrokes.slice(0, 3)) await swipe(tab, ...stroke)
+  await breakOnly("OscillatorNode")
+  await swipe(tab, ...cousinStrokes[3])
+  assert.equal(await tally(tab), "1 4 4")
+  const { errors, words, camels } = await tab.run(look)
+  assert.deepEqual(errors, [])
+  assert.equal(camels, "The calf is nursing")
+  assert.match(words, /So, four each\./)
+})
