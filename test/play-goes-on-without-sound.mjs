@@ -1,19 +1,24 @@
 #!/usr/bin/env node
 // Makes the browser's sound throw, which a page test can't do, and plays on.
 import assert from "node:assert/strict"
-import { load, loadAfresh, swipe, tally, withTab } from "./support/playing.mjs"
+import { click, load, loadAfresh, swipe, tally, withTab } from "./support/playing.mjs"
 
-// The next two functions run in the browser.
+// The next three functions run in the browser.
 
 // From now on, whichever part of Web Audio is named by `sound.broken` throws.
 function rigSound() {
-  window.sound = { broken: null, errors: [] }
+  window.sound = { broken: null, used: new Set(), errors: [], hasThrown: false, isHeard: false }
   addEventListener("error", event => sound.errors.push(event.message))
   addEventListener("unhandledrejection", event => sound.errors.push(String(event.reason)))
 
   function rigged(name, real) {
     const trap = how => (...values) => {
-      if (sound.broken === name) throw new DOMException(`${name} is broken.`, "NotSupportedError")
+      sound.used.add(name)
+      if (sound.broken === name) {
+        sound.hasThrown = true
+        throw new DOMException(`${name} is broken.`, "NotSupportedError")
+      }
+      if (name === "AudioNode.connect") sound.isHeard ||= values.flat().some(it => it instanceof AudioDestinationNode)
       return how(...values)
     }
     return new Proxy(real, { apply: trap(Reflect.apply), construct: trap(Reflect.construct) })
@@ -37,7 +42,16 @@ function look() {
     errors: sound.errors,
     words: document.body.innerText,
     camels: document.querySelector("#camels").ariaLabel,
+    drawing: document.querySelector("#drawing-0").outerHTML,
+    saved: [{ ...localStorage }, { ...sessionStorage }],
   }
+}
+
+// What the sound has done since this was last called.
+function listen() {
+  const { hasThrown, isHeard } = sound
+  sound.hasThrown = sound.isHeard = false
+  return { hasThrown, isHeard }
 }
 
 const cousinStrokes = [[6, 3, "down"], [1, 2, "down"], [5, 6, "down"], [1, 4, "across"]]
@@ -69,4 +83,27 @@ await withTab(async tab => {
   assert.deepEqual(errors, [])
   assert.equal(camels, "The calf is nursing")
   assert.match(words, /So, four each\./)
+
+  // Copies the cousin and presses Mute, with a part broken at some of those five steps. Returns how
+  // things stood after each.
+  async function play(part, brokenSteps) {
+    await begin()
+    const seen = []
+    for (const [step, stroke] of [...cousinStrokes, null].entries()) {
+      await breakOnly(brokenSteps.includes(step) ? part : null)
+      await (stroke ? swipe(tab, ...stroke) : click(tab, "Mute"))
+      seen.push(await tab.run(look))
+      const { hasThrown, isHeard } = await tab.run(listen)
+      assert.equal(isHeard, stroke !== null && !hasThrown, `Step ${step} sounds wrong with ${part} broken.`)
+    }
+    return seen
+  }
+
+  // Whichever part fails, and whenever, all goes as it does with sound.
+  const usual = await play(null, [])
+  for (const part of await tab.run(() => [...sound.used])) {
+    for (const brokenSteps of [[0, 1, 4], [1, 3, 4]]) {
+      assert.deepEqual(await play(part, brokenSteps), usual, `It matters that ${part} fails at steps ${brokenSteps}.`)
+    }
+  }
 })
