@@ -57,6 +57,10 @@ The proofs cover calls that return, and none is about what a view draws. They ta
 - *Only tested:* the browser's storage, that a saved round comes back the same, and that each tab keeps its slate through a reload. A script kills the browser after Keep, and finds the ornament again by the spare copy. One that was rubbed out just before a crash may come back. Samples in site/src/rules/kept pin the shape of an ornament in each frame.
 - *Also only tested:* an entry that can't be read is counted above the shelf, and stays stored. An ornament whose puzzle no longer checks is drawn and can be exported, but not reshaped. If the whole shelf can't be read, the page says so, and Keep starts a new one. A current round that doesn't check is replaced, as the limits say.
 
+**Nothing that goes wrong with the sound changes the knot, the score or what's saved.**
+- *Checked by the compiler:* only web_audio.stet can reach the browser's sound.
+- *Only tested:* that it catches whatever is thrown. A script breaks each part of the sound that the page uses, at the first note, a later one, the lullaby and Mute. Play goes on in silence, and the next stroke tries the sound again.
+
 Gestures, keys, Undo and the camels' mood are tested. The fiddle is only tested to play without an error, and nobody has listened to it.
 
 ## The code
@@ -67,5 +71,6 @@ Gestures, keys, Undo and the camels' mood are tested. The fiddle is only tested 
 | drawing/ | Plain geometry: curves, colors, aiming and the camels' poses. The other claims are in strands.stet. |
 | views/ | The parts of the page, with their styles. |
 | game.stet, keepsakes.stet, fiddle.stet | The current round, the shelf and the sound. |
+| web_audio.stet | The browser's sound, as calls that fail where the browser throws. |
 
 The page uses Stet's look, icons, dialog, toasts, tooltips, shortcuts and extra/undo. It leaves out widgets/floating for the two Bow buttons, since a popup would cover the knot, so they sit on the slate's ledge.

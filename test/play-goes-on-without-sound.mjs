@@ -43,7 +43,10 @@ function look() {
     words: document.body.innerText,
     camels: document.querySelector("#camels").ariaLabel,
     drawing: document.querySelector("#drawing-0").outerHTML,
-    saved: [{ ...localStorage }, { ...sessionStorage }],
+
+    // Stet's own entry has the time of the visit.
+    saved: [localStorage, sessionStorage]
+      .map(area => Object.entries(area).filter(([key]) => !key.startsWith("stet:")).sort()),
   }
 }
 
