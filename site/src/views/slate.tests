@@ -1,5 +1,8 @@
-import test_tabs { css, open_tab }
+import random
+import test_tabs { BrowserTab, css, open_tab }
 import ../playing { tally }
+import ../rules/frame { Frame }
+import ../rules/symmetry { Symmetry }
 
 with test_tabs
 
@@ -34,4 +37,35 @@ test "Reshape brings the slate into view, and gives it the focus" {
   expect 0.0 <= box.y and box.y + box.height <= F64(height)
   for key in ["up", "a"] { tab.press(key) }
   expect tally(tab) == "11 1 4"
+}
+
+// Whether the keys reach the slate from wherever the focus is.
+fn hears_keys(tab: BrowserTab) -> Bool {
+  tab.press("escape")
+  is_lifted = not tab.is_visible("Bow across")
+  tab.press("up")
+  is_lifted and tab.is_visible("Bow across")
+}
+
+test "the slate hears the keys through Undo and Redo of every kind of change" {
+  set_time_limit(120s)
+  tab = open_tab("/")
+  for button in ["Mute", "Keep"] { tab.click(button) }
+  var rng = random.new(each(0..2))
+  var changes: List<Text> = ["New knot", "Start over", "Reshape"]
+  changes += Frame.all.map(it => Text(it.title)) + Symmetry.all.map(it => Text(it.title))
+  rng.shuffle(edit changes)
+  for button in changes {
+    for key in ["up", "a"] { tab.press_in(face, key) }
+    tab.click(button)
+  }
+
+  part = each(face, Text("Bow across"))
+  tab.press_in(face, "up")
+  for (button, key) in [("Undo", "ctrl+z"), ("Redo", "ctrl+shift+z")] {
+    while tab.is_enabled(button) {
+      tab.press_in(part, key)
+      expect hears_keys(tab) and (part != face or tab.is_focused(face))
+    }
+  }
 }
