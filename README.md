@@ -5,8 +5,8 @@ A knot puzzle in chalk. The mother camel's line is ochre, her calf's is white, a
 - **Swipe across or down** through a crossing to open a gap that way. Swipe along a gap to cross the lines again. Its symmetrical twins change too, and it all counts as one stroke. You can also tap a crossing and press a button, or use the arrow keys with A and D.
 - **Show me** has your cousin go through her solution on her own slate.
 - **Choose** among five frames and four symmetries. Each choice deals a new knot.
-- **Undo** takes back a stroke and its place in the count, or brings back the last knot. Your score is the count when you first made one line, and reshaping after that is free.
-- **Keep** puts a design on your shelf, and **Export SVG** saves it as a file. The shelf and the current knot are stored in your browser. Tabs share the shelf, but each has its own slate, and a new tab starts from the one that was changed last.
+- **Undo** takes back a stroke and its place in the count, or brings back the last knot. Your score is the count when you first made one line, and reshaping after that is free. If the slate has the focus, it keeps it through Ctrl+Z and Ctrl+Shift+Z.
+- **Keep** puts a design on your shelf, and **Export SVG** saves it as a file. **Reshape** puts it back on the slate, and moves the focus there. The shelf and the current knot are stored in your browser. Tabs share the shelf, but each has its own slate, and a new tab starts from the one that was changed last.
 
 It's written in Stet, whose pages are experimental. It has only been tried in Chromium.
 

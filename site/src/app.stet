@@ -47,8 +47,7 @@ view Page() {
       <div class="extras"><HelpButton/><SoundButton/></div>
     </section>
     <section id="work" aria-label="Your work">
-      // A junction that was chosen in one frame may not be in the next, so the slate starts afresh.
-      <Slate key={game.knot.frame}/>
+      <Slate/>
       <Toolbar/>
     </section>
     <aside>

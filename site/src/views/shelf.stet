@@ -63,6 +63,7 @@ view Ornament(ornament: SavedRound, number: Int) {
 fn reshape(round: Round) {
   game.put_on_slate(round)
   Window.scroll_into_view("work")
+  Window.focus("slate")
 }
 
 fn caption(round: Round) -> Text {

@@ -79,6 +79,14 @@ pub view Slate() {
     }
   }
 
+  // A junction that was chosen in one frame may not be in the next. A `key` on this view would also
+  // forget it, but would take the focus away.
+  task start_afresh {
+    restart on game.knot.frame
+
+    (@grip, @hovered, @chosen) = (none, none, none)
+  }
+
   // A button that's let go in another window is never reported.
   task drop_the_bow {
     loop {
@@ -89,6 +97,7 @@ pub view Slate() {
 
   <div class="wood" on.keydown={press_key(event)}>
     <div
+      id="slate"
       class="stone face"
       tabindex="0"
       role="application"
