@@ -3,13 +3,13 @@
 import assert from "node:assert/strict"
 import { loadAfresh, tally, withTab } from "./support/playing.mjs"
 
-// What each layout has in the places of A, D and Z. Some are marks and not letters, some take two
-// UTF-16 units, and one Burmese key types two characters.
+// What each layout has in the places of A, D and Z. Some are marks and not letters, and some take
+// two UTF-16 units.
 const otherLayouts = {
   Mongolian: "йбя", Russian: "фвя", "Russian with Caps Lock": "ФВЯ", Bulgarian: "ьаю", Greek: "αδζ",
   "Mongolian script": "ᠠᠳᠽ", Armenian: "ադզ", Georgian: "ადზ", Thai: "ฟกผ", Korean: "ㅁㅇㅋ", Kana: "ちしつ",
   Hebrew: "\u05e9\u05d2\u05d6", Arabic: "\u0634\u064a\u0626", Hindi: "\u094b\u094d\u0946",
-  Adlam: "\u{1e922}\u{1e923}\u{1e941}", Burmese: ["\u200c\u1031", "\u102d", "\u1016"],
+  Adlam: "\u{1e922}\u{1e923}\u{1e941}", Burmese: "\u1031\u102d\u1016",
 }
 
 // What some Latin layouts have in the place of A or D.

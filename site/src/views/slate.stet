@@ -1,4 +1,5 @@
 // The player's slate, which takes strokes by a swipe, by a tap and a button, or by the keys.
+import browser
 import icons { Icon }
 import widgets/shortcuts { Command }
 import ../drawing/aim { Swipe, junction_under, neighbor }
@@ -30,6 +31,14 @@ type Grip { pointer: Int, swipe: Swipe }
 
 fn spot_of(event: PointerEvent) -> Vector {
   Vector { x: event.x, y: event.y } * (slate_size / event.width)
+}
+
+// A key that types another script stands for the English letter in its place. Stet's shortcuts do
+// this only while Ctrl is held.
+fn in_latin(event: KeyEvent) -> KeyEvent {
+  letter = event.code.strip_prefix("Key") else return event
+  other_script = RegExp(`[^\p{sc=Latin}\p{sc=Common}\p{sc=Inherited}]`, "u")
+  if other_script.test(event.key) { KeyEvent { ..event, key: letter } } else { event }
 }
 
 pub view Slate() {
@@ -69,7 +78,7 @@ pub view Slate() {
   }
 
   fn press_key(event: KeyEvent) {
-    command = @listener.press(event, slate_keys) else return
+    command = @listener.press(in_latin(event), slate_keys) else return
     match command {
       :move(dx, dy) => {
         @chosen = @chosen.map(at => neighbor(game.knot.frame, at, dx, dy)) else first_choice
