@@ -55,3 +55,8 @@ test "strokes that are made after there's one line don't count, for the cousin o
   expect Puzzle.checked(start, cousin + idle, shortcut) is none
   expect Puzzle.checked(start, idle + cousin, shortcut + idle) is none
 }
+
+test "copying all but her first stroke doesn't always make one line" {
+  dealt = List.filled_by(8, seed => deal(:rug, :quarter_turn, seed))
+  expect not dealt.all(puzzle => herd.is_one_line(puzzle.start.after(puzzle.cousin_strokes[1..])))
+}
