@@ -1,3 +1,4 @@
+import ./round { Round, Verdict }
 import ./samples { across }
 
 test "every frame and symmetry deals the knot that the story tells of" {
@@ -59,4 +60,29 @@ test "strokes that are made after there's one line don't count, for the cousin o
 test "copying all but her first stroke doesn't always make one line" {
   dealt = List.filled_by(8, seed => deal(:rug, :quarter_turn, seed))
   expect not dealt.all(puzzle => herd.is_one_line(puzzle.start.after(puzzle.cousin_strokes[1..])))
+}
+
+fn verdict_on(puzzle: Puzzle, strokes: [Stroke]) -> Verdict? {
+  var played = Round(puzzle)
+  for stroke in strokes { played.bow(stroke) }
+  played.verdict()
+}
+
+test "copying her ties, and no place in her list can be skipped to win over three deals in four" {
+  set_time_limit(120s)
+  (frame, symmetry) = (each(Frame.all), each(Symmetry.all))
+
+  // Places from the start count up from 0, and those from the end count down from -1.
+  var wins = Map<Int, Int>()
+  for seed in 0..60 {
+    dealt = deal(frame, symmetry, seed)
+    hers = dealt.cousin_strokes
+    expect verdict_on(dealt, hers) == :tied
+    for skipped in 0..hers.size {
+      if verdict_on(dealt, hers[..skipped] + hers[skipped + 1..]) != :won { continue }
+      for place in [skipped, skipped - hers.size] { wins.get_or_insert(place, 0) += 1 }
+    }
+  }
+
+  for _, count in wins { expect count <= 45 }
 }
