@@ -2,6 +2,7 @@ import test_tabs { BrowserTab, css, open_tab }
 import ../playing { lines_drawn, paths, swipe, swipe_all, tally, winning_strokes }
 import ../rules/knot { Stroke }
 import ../rules/samples { across, down }
+import ./chalk_drawing { first_shelf_drawing }
 
 with test_tabs
 
@@ -65,4 +66,23 @@ test "a new knot ends her showing, even if she needs fewer strokes for it" {
   tab.click("Amulet")
   expect speech(tab) == "Done! I did it in three strokes."
   expect lines_drawn(tab, cousin_drawing, :amulet) == 1
+}
+
+// The first knot, won in three, as it was stored when her spare stroke always came first.
+const first_win: [u8] = embed "../rules/kept/first-win.json"
+
+test "an old ornament keeps its drawing, its caption and the order of her strokes" {
+  tab = open_tab("/")
+  tab.store(:local, "ornaments", first_win.utf8_lossy())
+  expect tab.texts(css(".shelf p")) == ["Joined in 3 to her 4"]
+
+  // This also shows that the first knot is still the same one.
+  swipe_all(tab, winning_strokes)
+  expect paths(tab, first_shelf_drawing) == paths(tab)
+
+  for button in ["Reshape", "Show me"] { tab.click(button) }
+  for stroke in [down(6, 3), down(1, 2), down(5, 6), across(1, 4)] {
+    tab.click("Next")
+    expect stroke_shown(tab) == stroke
+  }
 }
