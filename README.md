@@ -3,7 +3,7 @@
 A knot puzzle in chalk. The mother camel's line is ochre, her calf's is white, and stray loops lie between. Bow them into one unbroken line, in fewer strokes than your cousin took, and the calf nurses.
 
 - **Swipe across or down** through a crossing to open a gap that way. Swipe along a gap to cross the lines again. Its symmetrical twins change too, and it all counts as one stroke. You can also tap a crossing and press a button, or use the arrow keys with A and D. Where a layout's letters aren't Latin, those are the keys in the places of A and D.
-- **Show me** has your cousin go through her solution on her own slate.
+- **Show me** has your cousin go through her solution on her own slate. She wastes one stroke, and it's for you to work out which.
 - **Choose** among five frames and four symmetries. Each choice deals a new knot.
 - **Undo** takes back a stroke and its place in the count, or brings back the last knot. Your score is the count when you first made one line, and reshaping after that is free. If the slate has the focus, it keeps it through Ctrl+Z and Ctrl+Shift+Z.
 - **Keep** puts a design on your shelf, and **Export SVG** saves it as a file. **Reshape** puts it back on the slate, and moves the focus there. The shelf and the current knot are stored in your browser. Tabs share the shelf, but each has its own slate, and a new tab starts from the one that was changed last.
@@ -35,6 +35,9 @@ The proofs cover calls that return, and none is about what a view draws. They ta
 - *Proved:* no puzzle can exist without her strokes and a shorter list, each of which makes one line at its last stroke and no sooner. Her score is the count of those strokes. Copying them ties with her, and the shorter list wins.
 - *Checked at run time:* that proof rests on a check of each puzzle as it's dealt or loaded, which is proved to refuse no sound one.
 - *Only tested:* what she says, and the strokes that her slate shows. The shorter list isn't always the shortest.
+
+**Her spare stroke has no fixed place.**
+- *Only tested:* over 60 deals in each frame and symmetry, leaving out the stroke at any one place in her list, counted from either end, wins at most 45. A stored round keeps her strokes in their order.
 
 **Dealing a knot ends.**
 - *Proved:* a deal ends, within 20 sketches more than the tries that it's given. Its knot has the frame and symmetry that were asked for, and looks different from the one that it's told to replace.

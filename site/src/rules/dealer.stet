@@ -55,11 +55,15 @@ fn puzzle_from(start: Knot, edit rng: Rng) -> Puzzle? {
   if not looks_the_part(start) { return none }
   shortcut = try finish(start, [], edit rng)
 
-  // The cousin is quick but vain, and opens with a stroke that's only for looks.
+  // The cousin is quick but vain, and spends a stroke on looks alone.
   at_first = work_left(start)
   flourish = try find_stroke(start, [], edit rng, work => work == at_first)
-  cousin_strokes = try finish(start, [flourish], edit rng)
+  var cousin_strokes = try finish(start, [flourish], edit rng)
   if cousin_strokes.size != shortcut.size + 1 { return none }
+
+  // The player has to find that stroke. It can be anywhere but last, when she'd already be done.
+  spare = cousin_strokes.remove(0)
+  cousin_strokes.insert(rng.below(cousin_strokes.size), spare)
   Puzzle.checked(start, cousin_strokes, shortcut)
 }
 

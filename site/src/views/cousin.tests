@@ -27,7 +27,7 @@ test "copying the strokes that she shows gives her knot and her score" {
   tab.click("Show me")
   expect paths(tab, cousin_drawing) == paths(tab)
   var said = List<Text>()
-  for lines in [7, 3, 5, 1] {
+  for lines in [3, 3, 5, 1] {
     tab.click("Next")
     said.push(speech(tab))
     expect lines_drawn(tab, cousin_drawing) == lines
@@ -36,9 +36,9 @@ test "copying the strokes that she shows gives her knot and her score" {
   }
 
   expect said == [
-    "That makes 7 lines. It was just for looks.",
     "There. Down to 3 lines.",
-    "That makes 5 lines. Trust me.",
+    "That makes 3 lines. Trust me.",
+    "That makes 5 lines. It was just for looks.",
     "One line, in four strokes. I told you.",
   ]
   expect tally(tab) == "1 4 4"
