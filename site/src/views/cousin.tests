@@ -38,7 +38,7 @@ test "copying the strokes that she shows gives her knot and her score" {
   expect said == [
     "There. Down to 3 lines.",
     "That makes 3 lines. Trust me.",
-    "That makes 5 lines. It was just for looks.",
+    "That makes 5 lines. Trust me.",
     "One line, in four strokes. I told you.",
   ]
   expect tally(tab) == "1 4 4"
