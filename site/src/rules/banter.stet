@@ -41,3 +41,18 @@ pub fn commentary(puzzle: Puzzle, strokes_shown: Int) -> Text {
   if work_left(knot) < work_left(before) { return "That makes {lines} lines. Trust me." }
   "That makes {lines} lines. It was just for looks."
 }
+
+// Her words give away nothing but the counts. Before her last, any two strokes get the same words
+// if they begin with as many lines and leave as many, whether or not she needed them.
+pub proof fn only_the_counts_matter(puzzle: Puzzle, shown: Int, other: Puzzle, other_shown: Int) {
+  require 0 < shown < puzzle.cousin_score() and 0 < other_shown < other.cousin_score()
+  require lines_after(puzzle, shown - 1) == lines_after(other, other_shown - 1)
+  require lines_after(puzzle, shown) == lines_after(other, other_shown)
+  claim commentary(puzzle, shown) == commentary(other, other_shown)
+}
+
+spec fn lines_after(puzzle: Puzzle, strokes_shown: Int) -> Int {
+  require 0 <= strokes_shown <= puzzle.cousin_score()
+
+  Herd.of(puzzle.cousin_slate(strokes_shown)).line_count()
+}
