@@ -34,10 +34,11 @@ The proofs cover calls that return, and none is about what a view draws. They ta
 **Every starting knot can become one line. The cousin's score is a real solution, and can be beaten.**
 - *Proved:* no puzzle can exist without her strokes and a shorter list, each of which makes one line at its last stroke and no sooner. Her score is the count of those strokes. Copying them ties with her, and the shorter list wins.
 - *Checked at run time:* that proof rests on a check of each puzzle as it's dealt or loaded, which is proved to refuse no sound one.
-- *Only tested:* what she says, and the strokes that her slate shows. The shorter list isn't always the shortest.
+- *Only tested:* her boasts, and the strokes that her slate shows. The shorter list isn't always the shortest.
 
-**Her spare stroke has no fixed place.**
-- *Only tested:* over 60 deals in each frame and symmetry, leaving out the stroke at any one place in her list, counted from either end, wins at most 45. A stored round keeps her strokes in their order.
+**Her spare stroke has no fixed place, and she never calls it needless.**
+- *Proved:* before her last stroke, what she says of one depends only on the counts of lines before and after it.
+- *Only tested:* the words themselves, and the place. Over 60 deals in each frame and symmetry, leaving out the stroke at any one place in her list, counted from either end, wins at most 45. A stored round keeps her strokes in their order.
 
 **Dealing a knot ends.**
 - *Proved:* a deal ends, within 20 sketches more than the tries that it's given. Its knot has the frame and symmetry that were asked for, and looks different from the one that it's told to replace.

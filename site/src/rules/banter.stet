@@ -1,5 +1,5 @@
 // What the cousin says. Every number in it is counted from real strokes.
-import ./herd { Herd, work_left }
+import ./herd { Herd }
 import ./puzzle { Puzzle }
 import ./round { Round }
 
@@ -38,8 +38,7 @@ pub fn commentary(puzzle: Puzzle, strokes_shown: Int) -> Text {
 
   before = puzzle.cousin_slate(strokes_shown - 1)
   if lines < Herd.of(before).line_count() { return "There. Down to {lines} lines." }
-  if work_left(knot) < work_left(before) { return "That makes {lines} lines. Trust me." }
-  "That makes {lines} lines. It was just for looks."
+  "That makes {lines} lines. Trust me."
 }
 
 // Her words give away nothing but the counts. Before her last, any two strokes get the same words
@@ -48,7 +47,9 @@ pub proof fn only_the_counts_matter(puzzle: Puzzle, shown: Int, other: Puzzle, o
   require 0 < shown < puzzle.cousin_score() and 0 < other_shown < other.cousin_score()
   require lines_after(puzzle, shown - 1) == lines_after(other, other_shown - 1)
   require lines_after(puzzle, shown) == lines_after(other, other_shown)
-  claim commentary(puzzle, shown) == commentary(other, other_shown)
+  claim if commentary(puzzle, shown) returns words {
+    if commentary(other, other_shown) returns other_words { words == other_words }
+  }
 }
 
 spec fn lines_after(puzzle: Puzzle, strokes_shown: Int) -> Int {

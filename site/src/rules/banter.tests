@@ -31,9 +31,9 @@ test "before her last stroke, she says only how many lines there are and whether
 
 test "a stroke that leaves seven lines gets the same words, whether or not she needed it" {
   dealt = deal(:rug, :quarter_turn, 12)
-  (needless, needed) = (down(6, 3), down(5, 6))
+  (needless, needed) = (down(6, 3), down(3, 0))
   opening = each([needless, needed], [needed, needless])
-  strokes = opening[..] + [down(1, 2), across(1, 4)]
+  strokes = opening[..] + [across(6, 5), across(4, 1)]
   puzzle = Puzzle.checked(dealt.start, strokes, dealt.shortcut) else panic("it's still a solution")
   expect commentary(puzzle, 1) == "That makes 7 lines. Trust me."
 }
