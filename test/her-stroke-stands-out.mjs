@@ -71,10 +71,17 @@ await withTab(async tab => {
     }
   }
 
-  await resize(tab, 1280, 2000)
-  const round = rounds.find(text => JSON.parse(text).frame === "roof")
-  await loadAfresh(tab, { round })
-  await click(tab, "Show me")
-  for (const _ of JSON.parse(round).cousin_strokes) await click(tab, "Next")
-  await checkRings("the finished roof ring")
+  // These samples have every frame and every symmetry.
+  for (const width of [1280, 390]) {
+    await resize(tab, width, 2000)
+    for (const round of rounds) {
+      const { frame, cousin_strokes } = JSON.parse(round)
+      await loadAfresh(tab, { round })
+      await click(tab, "Show me")
+      for (const made of cousin_strokes.keys()) {
+        await click(tab, "Next")
+        await checkRings(`her stroke ${made + 1} on the ${frame}, at ${width} pixels`)
+      }
+    }
+  }
 })
