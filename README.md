@@ -3,7 +3,7 @@
 A knot puzzle in chalk. The mother camel's line is ochre, her calf's is white, and stray loops lie between. Bow them into one unbroken line, in fewer strokes than your cousin took, and the calf nurses.
 
 - **Swipe across or down** through a crossing to open a gap that way. Swipe along a gap to cross the lines again. Its symmetrical twins change too, and it all counts as one stroke. You can also tap a crossing and press a button, or use the arrow keys with A and D. Where a layout's letters aren't Latin, those are the keys in the places of A and D.
-- **Show me** has your cousin go through her solution on her own slate. She wastes one stroke, and it's for you to work out which.
+- **Show me** has your cousin go through her solution on her own slate, which dims all but the stroke that she's showing. That has a bold ring, and its twins have dashed ones. She wastes one stroke, and it's for you to work out which.
 - **Choose** among five frames and four symmetries. Each choice deals a new knot.
 - **Undo** takes back a stroke and its place in the count, or brings back the last knot. Your score is the count when you first made one line, and reshaping after that is free. If the slate has the focus, it keeps it through Ctrl+Z and Ctrl+Shift+Z.
 - **Keep** puts a design on your shelf, and **Export SVG** saves it as a file. **Reshape** puts it back on the slate, and moves the focus there. The shelf and the current knot are stored in your browser. Tabs share the shelf, but each has its own slate, and a new tab starts from the one that was changed last.
@@ -65,7 +65,7 @@ The proofs cover calls that return, and none is about what a view draws. They ta
 - *Checked by the compiler:* only web_audio.stet can reach the browser's sound.
 - *Only tested:* that it catches whatever is thrown. A script breaks each part of the sound that the page uses, at the first note, a later one, the lullaby and Mute. Play goes on in silence, and the next stroke tries the sound again.
 
-Gestures, keys, Undo and the camels' mood are tested. The fiddle is only tested to play without an error, and nobody has listened to it.
+Gestures, keys, the focus, Undo and the camels' mood are tested. Scripts press the keys of other layouts, and measure the cousin's rings in pictures of her slate. The fiddle is only tested to play without an error, and nobody has listened to it.
 
 ## The code
 

@@ -16,7 +16,7 @@
 .wood { padding: 7px 7px 0; border-radius: 12px }
 .ledge { justify-content: space-between; min-height: 2.9rem; padding-inline: 3px }
 
-#cousin-stroke { position: absolute; inset: 0; will-change: transform; --rim-width: 0.2 }
+#cousin-stroke { position: absolute; inset: 0; will-change: transform }
 
 @media (max-width: 44rem) {
   section { display: grid; grid-template-columns: 1fr 64%; gap: 0.5rem; align-items: start }

@@ -5,7 +5,7 @@ import ../rules/banter
 import ../rules/round { Round }
 import ./chalk_drawing { ChalkDrawing, cousin_drawing }
 import ./effects { Puffs, Race }
-import ./guides { Rings }
+import ./spotlight { Spotlight }
 
 pub view Cousin(round: Round) {
   // How many strokes she has shown. While it's none, her slate has her finished knot.
@@ -48,8 +48,8 @@ pub view Cousin(round: Round) {
             aria-hidden="true"
           >
             if count == @score { <Race knot={@knot}/> }
+            <Spotlight knot={@knot} at={at}/>
             <Puffs knot={@knot} at={at}/>
-            <Rings knot={@knot} at={at}/>
           </svg>
         }
       </div>

@@ -5,9 +5,9 @@ path, circle { fill: none; stroke-linecap: round }
 .gap.blocking { stroke: #ff5c47; stroke-width: 3.5 }
 
 .ring path { stroke: white; stroke-width: 0.13 }
-.rim { stroke: #bfe9ff; stroke-width: var(--rim-width, 0.08) }
+.rim { stroke: #bfe9ff; stroke-width: 0.08 }
 .twin .rim { stroke-dasharray: 0.226; stroke-linecap: butt }
 .aimed .rim { fill: #1b2124e6 }
 
 /* This keeps a ring in sight on the calf's white line. */
-.halo { stroke: #12171ad9; stroke-width: calc(var(--rim-width, 0.08) + 0.14) }
+.halo { stroke: #12171ad9; stroke-width: 0.22 }
