@@ -39,6 +39,7 @@ The proofs cover calls that return, and none is about what a view draws. They ta
 **Her spare stroke has no fixed place, and she never calls it needless.**
 - *Proved:* before her last stroke, what she says of one depends only on the counts of lines before and after it.
 - *Only tested:* the words themselves, and the place. Over 60 deals in each frame and symmetry, leaving out the stroke at any one place in her list, counted from either end, wins at most 45. A stored round keeps her strokes in their order.
+- *Not hidden:* the counts can still be a clue. With One mirror, a stroke that she needs nearly always lowers the count, so her first "Trust me" is the spare one in about 19 deals of 20. In the other symmetries, it is in about half.
 
 **Dealing a knot ends.**
 - *Proved:* a deal ends, within 20 sketches more than the tries that it's given. Its knot has the frame and symmetry that were asked for, and looks different from the one that it's told to replace.
