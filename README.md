@@ -4,6 +4,8 @@ A knot puzzle in chalk. The mother camel's line is ochre, her calf's is white, a
 
 - **Swipe across or down** through a crossing to open a gap that way. Swipe along a gap to cross the lines again. Its symmetrical twins change too, and it all counts as one stroke. You can also tap a crossing and press a button, or use the arrow keys with A and D. Where a layout's letters aren't Latin, those are the keys in the places of A and D.
 - **Show me** has your cousin go through her solution on her own slate, which dims all but the stroke that she's showing. That has a bold ring, and its twins have dashed ones. She wastes one stroke, and it's for you to work out which.
+- **Ask Grandmother,** or press G on the slate, and she points out one stroke and says how many are to go, including that one. She starts from the knot as it stands, and takes a shortest way to one line. You make the stroke yourself, and she leaves at the next change to the slate. Asking changes no knot or count, and isn't a step for Undo.
+- **Help is remembered.** Asking while the round has no score makes it helped, and Undo, Redo, Start over, a reload and a new tab don't clear that. The score counts as usual, but your cousin puts a win down to Grandmother, and so does an ornament's caption. A new deal starts unhelped, and Reshape brings an ornament back as it was kept.
 - **Choose** among five frames and four symmetries. Each choice deals a new knot.
 - **Undo** takes back a stroke and its place in the count, or brings back the last knot. Your score is the count when you first made one line, and reshaping after that is free. If the slate has the focus, it keeps it through Ctrl+Z and Ctrl+Shift+Z.
 - **Keep** puts a design on your shelf, and **Export SVG** saves it as a file. **Reshape** puts it back on the slate, and moves the focus there. The shelf and the current knot are stored in your browser. Tabs share the shelf, but each has its own slate, and a new tab starts from the one that was changed last.
