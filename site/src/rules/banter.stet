@@ -14,6 +14,9 @@ pub fn remark(round: Round) -> Text {
   yours = in_words(round.score else round.strokes.size)
   rumor = "Grandmother can do it in {in_words(round.puzzle.shortcut.size)}."
   match round.verdict() {
+    some(:won) if round.is_helped => {
+      "You took {yours}, and I took {hers}? That was Grandmother's doing."
+    }
     some(:won) => "You took {yours}, and I took {hers}? My chalk was damp. Another!"
     some(:tied) => "So, {hers} each. I was first, though. {rumor}"
     some(:lost) => "Pretty! But you took {yours}, and I took {hers}. {rumor}"

@@ -1,6 +1,7 @@
 import ./dealer { deal }
 import ./samples { across, down }
 import ./frame
+import ./knot
 import ./symmetry
 
 expect List.filled_by(12, number => in_words(number)).join(" ")
@@ -36,4 +37,21 @@ test "a stroke that leaves seven lines gets the same words, whether or not she n
   strokes = opening[..] + [across(6, 5), across(4, 1)]
   puzzle = Puzzle.checked(dealt.start, strokes, dealt.shortcut) else panic("it's still a solution")
   expect commentary(puzzle, 1) == "That makes 7 lines. Trust me."
+}
+
+test "help changes what she says of a win, and nothing else" {
+  dealt = deal(:rug, :quarter_turn, 12)
+  idle = List.filled(4, across(5, 6))
+  strokes =
+    each(List<knot.Stroke>(), idle, dealt.shortcut, dealt.cousin_strokes, idle + dealt.shortcut)
+  var round = Round(dealt)
+  for stroke in strokes { round.bow(stroke) }
+  unhelped = remark(round)
+  round.mark_helped()
+  if strokes == dealt.shortcut {
+    expect unhelped == "You took three, and I took four? My chalk was damp. Another!"
+    expect remark(round) == "You took three, and I took four? That was Grandmother's doing."
+  } else {
+    expect remark(round) == unhelped
+  }
 }

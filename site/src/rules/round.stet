@@ -7,10 +7,12 @@ import ./puzzle { Puzzle }
 pub type Verdict = won | tied | lost
 
 // `score` is how many strokes it took to make one line. Strokes after that are free reshaping.
+// `is_helped` says that Grandmother was asked while there was no score.
 pub type Round {
   pub readonly puzzle: Puzzle,
   pub readonly strokes: List<Stroke> = [],
   pub readonly score: Int? = none,
+  pub readonly is_helped: Bool,
 }
   claim every stroke in @strokes { @puzzle.start.frame.can_bow(stroke.at) }
   claim if @score is some(score) {
@@ -23,10 +25,24 @@ pub type Round {
     }
   }
 
-pub fn Round.new(take puzzle: Puzzle) -> Round {
+pub fn Round.new(take puzzle: Puzzle, is_helped: Bool = false) -> Round {
   claim identical(result.puzzle, puzzle) and result.strokes.is_empty()
+  claim result.is_helped == is_helped
 
-  Round { puzzle }
+  Round { puzzle, is_helped }
+}
+
+pub fn Round.start_over(edit self) {
+  claim identical(@puzzle, old @puzzle) and @strokes.is_empty() and @is_helped == old @is_helped
+
+  self = Round(@puzzle, @is_helped)
+}
+
+pub fn Round.mark_helped(edit self) {
+  claim @is_helped
+  claim identical(@puzzle, old @puzzle) and @strokes == old @strokes and @score == old @score
+
+  @is_helped = true
 }
 
 pub fn Round.knot(self) -> Knot {
@@ -46,6 +62,7 @@ pub fn Round.knot_before_last_stroke(self) -> Knot {
 pub fn Round.bow(edit self, stroke: Stroke) {
   spec lands = (old @puzzle).start.frame.can_bow(stroke.at)
   claim identical(@puzzle, old @puzzle)
+  claim @is_helped == old @is_helped
   claim @strokes == if lands { old @strokes + [stroke] } else { old @strokes }
   claim if old @score is not none { @score == old @score }
   claim if lands and old @score is none and is_one_line(@knot()) { @score == @strokes.size }

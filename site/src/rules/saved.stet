@@ -15,9 +15,12 @@ pub data SavedRound is Json {
   cousin_strokes: List<Stroke>,
   shortcut: List<Stroke>,
   strokes: List<Stroke>,
+  is_helped: Bool = false,
 }
 
 pub fn SavedRound.of(round: Round) -> SavedRound {
+  claim result.is_helped == round.is_helped
+
   knot = round.puzzle.start
   SavedRound {
     frame: knot.frame,
@@ -26,6 +29,7 @@ pub fn SavedRound.of(round: Round) -> SavedRound {
     cousin_strokes: round.puzzle.cousin_strokes,
     shortcut: round.puzzle.shortcut,
     strokes: round.strokes,
+    is_helped: round.is_helped,
   }
 }
 
@@ -38,8 +42,10 @@ pub fn SavedRound.restored(self) -> Round? {
       and round.strokes == @strokes.filter(stroke => @frame.can_bow(stroke.at))
   }
 
+  claim if result is some(round) { round.is_helped == @is_helped }
+
   start = Knot(@frame, @symmetry).after(@start)
-  var round = Round(try Puzzle.checked(start, @cousin_strokes, @shortcut))
+  var round = Round(try Puzzle.checked(start, @cousin_strokes, @shortcut), @is_helped)
   for stroke in @strokes { round.bow(stroke) }
   round
 }

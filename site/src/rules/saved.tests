@@ -2,8 +2,13 @@ import ./dealer { deal }
 import ./lattice { Point }
 import ./samples { Pick, kept_ornaments }
 
-test "a round comes back as it was" (symmetry: Symmetry, seed: u8, picks: List<Pick>) {
-  var round = Round(deal(:amulet, symmetry, seed))
+test "a round comes back as it was" (
+  symmetry: Symmetry,
+  seed: u8,
+  picks: List<Pick>,
+  is_helped: Bool,
+) {
+  var round = Round(deal(:amulet, symmetry, seed), is_helped)
   for pick in picks { round.bow(pick.stroke_in(:amulet)) }
   expect json.decode<SavedRound>(json.encode(SavedRound.of(round))).restored() == round
 }
@@ -62,6 +67,7 @@ test "ornaments that people have kept still have their shapes and scores" {
   })
 
   expect rounds.map(described).join("\n") == kept_shapes.utf8_lossy()
+  expect not rounds.any(round => round.is_helped)
   expect Set.of(rounds.map(round => round.knot().frame)) == Set.of(Frame.all)
   expect Set.of(rounds.map(round => round.knot().symmetry)) == Set.of(Symmetry.all)
 }

@@ -68,6 +68,7 @@ fn reshape(round: Round) {
 
 fn caption(round: Round) -> Text {
   score = round.score else return "Not joined yet"
+  helped = if round.is_helped { ", with Grandmother" } else { "" }
   reshaped = if round.strokes.size > score { ", then reshaped" } else { "" }
-  "Joined in {score} to her {round.puzzle.cousin_score()}{reshaped}"
+  "Joined in {score} to her {round.puzzle.cousin_score()}{helped}{reshaped}"
 }

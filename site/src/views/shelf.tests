@@ -150,3 +150,18 @@ test "an ornament that was stored twice hides no others" {
   tab.click("Keep")
   expect tab.texts(css(".shelf h3")) == [rug, "Amulet, one mirror", "Felt rug, half turn"]
 }
+
+test "a helped ornament names Grandmother once it's joined, whoever won" {
+  helped = kept_ornaments.map(text => {
+    json.encode(SavedRound { ..json.decode<SavedRound>(text), is_helped: true })
+  })
+
+  tab = open_tab("/")
+  tab.store(:local, "ornaments", shelf_of(helped[..4]))
+  expect tab.texts(css(".shelf p")) == [
+    "Joined in 2 to her 3, with Grandmother",
+    "Joined in 4 to her 4, with Grandmother",
+    "Joined in 4 to her 5, with Grandmother, then reshaped",
+    "Not joined yet",
+  ]
+}
