@@ -2,6 +2,7 @@
 import storage
 import extra/undo { History }
 import ./fiddle
+import ./rules/advice { Advice }
 import ./rules/dealer { deal }
 import ./rules/frame { Frame }
 import ./rules/herd { Herd }
@@ -35,6 +36,9 @@ pub var history = History<Round>.new()
 // The stroke that made the knot what it is, unless something else has changed it since.
 pub var fresh_stroke: Stroke? = none
 
+// What Grandmother said, if she has been asked since the slate last changed.
+pub var given_advice: Advice? = none
+
 pub live knot = @round.knot()
 pub live line_count = Herd.of(@knot).line_count()
 pub live warmth = mood.warmth(@round.puzzle.start, @knot)
@@ -50,6 +54,8 @@ pub fn bow(stroke: Stroke) {
   changed(by: stroke)
   fiddle.play(@warmth)
 }
+
+pub fn ask_grandmother() { @given_advice = Advice.on(@knot) }
 
 pub fn deal_new(frame: Frame, symmetry: Symmetry) {
   seed = Random.below(seed_count)
@@ -73,6 +79,7 @@ pub fn redo() {
 
 fn changed(by: Stroke? = none) {
   @fresh_stroke = by
+  @given_advice = none
   @last_saved.set(SavedRound.of(@round))
   save_here()
 }

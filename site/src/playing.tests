@@ -22,6 +22,17 @@ pub fn swipe_all(tab: BrowserTab, strokes: [Stroke]) {
   for stroke in strokes { swipe(tab, stroke) }
 }
 
+// Returns Grandmother's words.
+pub fn ask(tab: BrowserTab) -> Text {
+  tab.click("Ask Grandmother")
+  tab.texts(css("#advice")).join("")
+}
+
+// Bows the junction that she has chosen, the way that she said.
+pub fn obey(tab: BrowserTab) {
+  tab.click(if tab.has_text(css("#advice"), "Bow across") { "Bow across" } else { "Bow down" })
+}
+
 // The lines, the player's strokes and the cousin's.
 pub fn tally(tab: BrowserTab) -> Text { tab.texts(css(".tally dd")).join(" ") }
 

@@ -1,6 +1,7 @@
 // Marks that lie over the slate to help with aiming. They're no part of the drawing.
 import ../drawing/aim { Swipe }
 import ../drawing/layout { Layout, slate_size }
+import ../rules/frame { Frame }
 import ../rules/knot { Direction, Knot, Stroke }
 import ../rules/lattice { Join, Point }
 
@@ -8,6 +9,10 @@ pub table describe(join: Join) -> Str {
   :crossed => "Crossing"
   :level   => "Level gap"
   :upright => "Upright gap"
+}
+
+pub fn row_and_column(frame: Frame, at: Point) -> Text {
+  "row {at.y + frame.reach()}, column {at.x + frame.reach()}"
 }
 
 // Each join as a small sign, in the lattice's units.

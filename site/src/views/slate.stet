@@ -10,7 +10,8 @@ import ../rules/knot { Direction, Stroke }
 import ../rules/lattice { Point }
 import ./chalk_drawing { ChalkDrawing, own_drawing }
 import ./effects { Puffs, Race }
-import ./guides { Bow, Guides, Rings, describe }
+import ./grandmother { Grandmother }
+import ./guides { Bow, Guides, Rings, describe, row_and_column }
 
 pub type SlateKey = move(dx: Int, dy: Int) | bow(Direction) | let_go
 
@@ -75,6 +76,13 @@ pub view Slate() {
 
   fn bow_chosen(direction: Direction) {
     if @chosen is some(at) { game.bow(Stroke { at, direction }) }
+  }
+
+  fn ask() {
+    game.ask_grandmother()
+    advice = game.given_advice else return
+    @chosen = advice.stroke.at
+    Window.focus("slate")
   }
 
   fn press_key(event: KeyEvent) {
@@ -157,9 +165,9 @@ pub view Slate() {
     </div>
     <p id="choice" class="sr-only" aria-live="polite">
       if @chosen is some(at) {
-        reach = game.knot.frame.reach()
-        "{describe(game.knot.join_at(at))} in row {at.y + reach}, column {at.x + reach}"
+        "{describe(game.knot.join_at(at))} in {row_and_column(game.knot.frame, at)}"
       }
     </p>
   </div>
+  <Grandmother advice={game.given_advice} frame={game.knot.frame} can_ask={game.line_count > 1} on.ask={ask()}/>
 }
