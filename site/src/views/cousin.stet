@@ -48,7 +48,7 @@ pub view Cousin(round: Round) {
             aria-hidden="true"
           >
             if count == @score { <Race knot={@knot}/> }
-            <Spotlight knot={@knot} at={at}/>
+            <Spotlight number={cousin_drawing} knot={@knot} at={at}/>
             <Puffs knot={@knot} at={at}/>
           </svg>
         }

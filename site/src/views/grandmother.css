@@ -10,6 +10,7 @@ button { flex: none }
   border-radius: 16px 16px 16px 2px;
   background: var(--felt);
   line-height: 1.2;
+  text-wrap: balance;
 }
 
 @media (max-width: 44rem) {

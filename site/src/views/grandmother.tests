@@ -1,5 +1,7 @@
-import test_tabs { css, open_tab }
-import ../playing { ask, obey, swipe, swipe_all, tally, winning_strokes }
+import test_tabs { BrowserTab, css, open_tab }
+import ../playing { ask, attributes, obey, paths, swipe, swipe_all, tally, winning_strokes }
+import ../rules/knot { Stroke }
+import ../rules/symmetry { Symmetry }
 import ../rules/samples { across, down }
 
 with test_tabs
@@ -46,9 +48,9 @@ test "she stays while you aim, and leaves at any change to the slate" {
   words = ask(tab)
   for key in ["left", "escape"] { tab.press(key) }
   tab.click("Show me")
-  expect tab.texts(css("#advice")) == [words]
+  expect tab.texts(css("#advice")) == [words] and tab.count(css("#pointer")) == 1
   tab.click(each("Undo", "Redo", "Start over", "New knot", "Amulet", "Reshape"))
-  expect tab.count(css("#grandmother *")) == 0
+  expect tab.count(css("#grandmother *, #pointer")) == 0
 }
 
 test "her button, her words and the knot are on the screen together, and nothing moves for her" {
@@ -70,4 +72,54 @@ test "her button, her words and the knot are on the screen together, and nothing
 
   obey(tab)
   expect fixed.map(part => tab.bounding_box(part)) == before
+}
+
+// Reads a stroke from each of her arrows, whose transforms are like "translate(340 220)
+// rotate(90)".
+fn strokes_pointed_out(tab: BrowserTab) -> List<Stroke> {
+  attributes(tab, "#pointer .arrow", "transform").map(transform => {
+    words = transform.replace("(", " ").replace(")", " ")
+    numbers = words.split(' ').list().filter_map(word => word.to_int())
+    (x, y) = ((numbers[0] - 300) / 40, (numbers[1] - 300) / 40)
+    if numbers[2] == 0 { across(x, y) } else { down(x, y) }
+  })
+}
+
+test "her rings, her words and the chosen junction agree, and each twin's arrow makes her stroke" {
+  set_time_limit(120s)
+  tab = open_tab("/")
+  symmetry = each(Symmetry.all)
+  tab.click(symmetry.title)
+  while tab.is_enabled("Ask Grandmother") {
+    words = ask(tab)
+    arrows = strokes_pointed_out(tab)
+    at = arrows[0].at
+    expect words.starts_with("Bow {arrows[0].direction.name} here.")
+    expect arrows.map(arrow => arrow.at) == symmetry.twins(at)
+    expect tab.count(css("#pointer .twin")) == arrows.size - 1
+    expect tab.attribute(css("#pointer .ring:not(.twin)"), "transform")
+      == "translate({300 + 40 * at.x} {300 + 40 * at.y})"
+
+    place = "row {at.y + 7}, column {at.x + 7}"
+    expect tab.has_text(css("#grandmother[role=status]"), "{place}.")
+    expect tab.texts(css("#choice"))[0].ends_with(place)
+
+    obey(tab)
+    obeyed = paths(tab)
+    for arrow in arrows {
+      tab.click("Undo")
+      swipe(tab, arrow)
+      expect paths(tab) == obeyed
+    }
+  }
+}
+
+test "she and the cousin can point at once, each with a mask of her own" {
+  tab = open_tab("/")
+  for button in ["Show me", "Next", "Ask Grandmother"] { tab.click(button) }
+  for slate in ["#pointer", "#cousin-stroke"] {
+    link = tab.attribute(css("{slate} .shade"), "mask") else panic("it has a mask")
+    id = link.replace("url(", "").replace(")", "")
+    expect tab.count(css(id)) == 1 and tab.count(css("{slate} {id}")) == 1
+  }
 }

@@ -12,3 +12,6 @@
 .guides { opacity: 0; transition: opacity 0.3s }
 .guides.shown { opacity: 1 }
 .hovered { opacity: 0.6 }
+
+/* This slate is larger than the cousin's, and its colors have to be told apart while it's dimmed. */
+#pointer { --boldness: 0.55 }

@@ -12,6 +12,7 @@ import ./chalk_drawing { ChalkDrawing, own_drawing }
 import ./effects { Puffs, Race }
 import ./grandmother { Grandmother }
 import ./guides { Bow, Guides, Rings, describe, row_and_column }
+import ./spotlight { Spotlight }
 
 pub type SlateKey = move(dx: Int, dy: Int) | bow(Direction) | let_go
 
@@ -142,6 +143,16 @@ pub view Slate() {
             <g><Puffs knot={game.knot} at={stroke.at}/></g>
           </g>
         }
+        if game.given_advice?.stroke is some(stroke) {
+          <g id="pointer">
+            <Spotlight
+              number={own_drawing}
+              knot={game.knot}
+              at={stroke.at}
+              direction={stroke.direction}
+            />
+          </g>
+        }
         if @grip is some(held) and not held.swipe.is_tap() {
           if @aimed is some(stroke) {
             <g><Rings knot={game.knot} at={stroke.at} direction={stroke.direction}/></g>
@@ -149,7 +160,9 @@ pub view Slate() {
           <Bow swipe={held.swipe}/>
         } else {
           if @hovered is some(at) { <g class="hovered"><Rings knot={game.knot} at={at}/></g> }
-          if @chosen is some(at) { <g class="chosen"><Rings knot={game.knot} at={at}/></g> }
+          if @chosen is some(at) and at != game.given_advice?.stroke.at {
+            <g class="chosen"><Rings knot={game.knot} at={at}/></g>
+          }
         }
       </svg>
     </div>
@@ -169,5 +182,10 @@ pub view Slate() {
       }
     </p>
   </div>
-  <Grandmother advice={game.given_advice} frame={game.knot.frame} can_ask={game.line_count > 1} on.ask={ask()}/>
+  <Grandmother
+    advice={game.given_advice}
+    frame={game.knot.frame}
+    can_ask={game.line_count > 1}
+    on.ask={ask()}
+  />
 }

@@ -1,29 +1,40 @@
-// Picks out a stroke on the cousin's small slate, by dimming all but its junction and the twins.
+// Picks out a stroke on a slate, by dimming all but its junction and the twins.
 import ../drawing/layout { Layout, slate_size }
 import ../drawing/vector { Vector }
-import ../rules/knot { Knot }
-import ../rules/lattice { Point }
+import ../rules/knot { Direction, Knot }
+import ../rules/lattice { Join, Point }
+import ../rules/symmetry { carry }
 
 // A ring that shrank with a large frame's strands would be lost among them.
 const least_radius = 32.0
 
-pub view Spotlight(knot: Knot, at: Point) {
+// `number` is that of the drawing underneath. Given a direction, an arrow in each ring shows which
+// way the bow goes there.
+pub view Spotlight(number: Int, knot: Knot, at: Point, direction: Direction? = none) {
   layout = Layout.of(knot.frame)
   radius = max(0.85 * layout.scale, least_radius)
   own = layout.place_point(at)
-  spots = knot.symmetry.twins(at).map(twin => layout.place_point(twin))
+  twins = knot.symmetry.twins(at)
+  spots = twins.map(twin => layout.place_point(twin))
 
-  <mask id="unlit"><AllBut spots={spots} radius={radius}/></mask>
-  <rect class="shade" width={slate_size} height={slate_size} mask="url(#unlit)"/>
+  <mask id="unlit-{number}"><AllBut spots={spots} radius={radius}/></mask>
+  <rect class="shade" width={slate_size} height={slate_size} mask="url(#unlit-{number})"/>
 
   // Rings overlap near the middle, where the twins' would hide the junction in her own.
-  <mask id="outside-own-ring"><AllBut spots={[own]} radius={radius}/></mask>
-  <g mask="url(#outside-own-ring)">
+  <mask id="outside-own-ring-{number}"><AllBut spots={[own]} radius={radius}/></mask>
+  <g mask="url(#outside-own-ring-{number})">
     for i, spot in spots key i {
       if spot != own { <Ring spot={spot} radius={radius} is_twin={true}/> }
     }
   </g>
   <Ring spot={own} radius={radius} is_twin={false}/>
+  if direction is some(way) {
+    <g>
+      for i, twin in twins key i {
+        <Arrow spot={spots[i]} radius={radius} gap={carry(way.gap, from: at, to: twin)}/>
+      }
+    </g>
+  }
 }
 
 view AllBut(spots: [Vector], radius: F64) {
@@ -38,4 +49,14 @@ view Ring(spot: Vector, radius: F64, is_twin: Bool) {
     <circle class="halo" r={radius}/>
     <circle class="rim" r={radius} pathLength="8"/>
   </g>
+}
+
+view Arrow(spot: Vector, radius: F64, gap: Join) {
+  degrees = if gap == :level { 0 } else { 90 }
+
+  <path
+    class="arrow"
+    d="M-.68 0l.36-.28v.2h.64v-.2l.36.28-.36.28v-.2h-.64v.2z"
+    transform="translate({spot.x} {spot.y}) rotate({degrees}) scale({radius})"
+  />
 }
