@@ -3,6 +3,7 @@ import storage
 import extra/undo { History }
 import ./fiddle
 import ./rules/advice { Advice }
+import ./rules/attempt { Attempt }
 import ./rules/dealer { deal }
 import ./rules/frame { Frame }
 import ./rules/herd { Herd }
@@ -22,16 +23,20 @@ const tab_key = "tab-round"
 live saved_here = storage.slot<SavedRound?>(tab_key, none, area: :session, shows_notice: false)
 live last_saved = storage.slot("round", first_round)
 
-pub var round = @saved_here.value?.restored()
-  else @last_saved.value.restored()
-  else first_round.restored()
-  else panic("the first round is sound")
+var attempt = Attempt {
+  round: @saved_here.value?.restored()
+    else @last_saved.value.restored()
+    else first_round.restored()
+    else panic("the first round is sound"),
+}
+
+pub live round = @attempt.round
 
 // The round is this tab's own from the start, since another tab may replace the one it came from.
 task adopt_round { save_here() }
 
 // Whole rounds are kept, so that Undo also brings back a knot that was swapped for a new one.
-pub var history = History<Round>.new()
+pub var history = History<Attempt>.new()
 
 // The stroke that made the knot what it is, unless something else has changed it since.
 pub var fresh_stroke: Stroke? = none
@@ -50,36 +55,54 @@ pub live news = if @fresh_stroke is none {
 }
 
 pub fn bow(stroke: Stroke) {
-  @history.change(edit @round, it => it.bow(stroke))
+  @history.change(edit @attempt, it => it.round.bow(stroke))
   changed(by: stroke)
   fiddle.play(@warmth)
 }
 
-pub fn ask_grandmother() { @given_advice = Advice.on(@knot) }
+pub fn ask_grandmother() {
+  @given_advice = Advice.on(@knot)
+  @attempt.round.ask_for_help()
+  if @round.score is none { save() }
+}
 
 pub fn deal_new(frame: Frame, symmetry: Symmetry) {
   seed = Random.below(seed_count)
   put_on_slate(Round(deal(frame, symmetry, seed, previous: @round.puzzle.start)))
 }
 
-pub fn start_over() { put_on_slate(Round(@round.puzzle)) }
+pub fn start_over() {
+  @history.change(edit @attempt, it => it.round.start_over())
+  changed()
+}
 
 pub fn put_on_slate(other: Round) {
-  @history.change(edit @round, it => it = copy other)
+  @history.change(edit @attempt, it => it.swap_for(other))
   changed()
 }
 
 pub fn take_back() {
-  if @history.undo(edit @round) { changed() }
+  left = @attempt
+  if @history.undo(edit @attempt) { came_from(left) }
 }
 
 pub fn redo() {
-  if @history.redo(edit @round) { changed() }
+  left = @attempt
+  if @history.redo(edit @attempt) { came_from(left) }
+}
+
+fn came_from(left: Attempt) {
+  @attempt.carry_help(left)
+  changed()
 }
 
 fn changed(by: Stroke? = none) {
   @fresh_stroke = by
   @given_advice = none
+  save()
+}
+
+fn save() {
   @last_saved.set(SavedRound.of(@round))
   save_here()
 }

@@ -9,6 +9,12 @@ import ./rules/samples { across, down }
 // These solve the first knot in one stroke fewer than the cousin, by way of 9 lines and then 5.
 pub const winning_strokes: List<Stroke> = [across(3, 0), across(4, 1), down(5, 4)]
 
+// So do the cousin's first, second and fourth.
+pub const quick_win: List<Stroke> = [down(1, 2), down(5, 6), across(1, 4)]
+
+// This is just above the first knot's middle.
+pub const the_crossing = across(0, -1)
+
 pub fn swipe(tab: BrowserTab, stroke: Stroke, frame: Frame = :rug) {
   spot = Layout.of(frame).place_point(stroke.at)
   (dx, dy) = if stroke.direction == :across { (20.0, 0.0) } else { (0.0, 20.0) }

@@ -38,11 +38,21 @@ pub fn Round.start_over(edit self) {
   self = Round(@puzzle, @is_helped)
 }
 
+// Asking is free once there's a score.
+pub fn Round.ask_for_help(edit self) {
+  claim @is_helped == (old @is_helped or @score is none) and @has_same_play(old self)
+
+  if @score is none { @mark_helped() }
+}
+
 pub fn Round.mark_helped(edit self) {
-  claim @is_helped
-  claim identical(@puzzle, old @puzzle) and @strokes == old @strokes and @score == old @score
+  claim @is_helped and @has_same_play(old self)
 
   @is_helped = true
+}
+
+pub spec fn Round.has_same_play(self, other: Round) -> Bool {
+  identical(@puzzle, other.puzzle) and @strokes == other.strokes and @score == other.score
 }
 
 pub fn Round.knot(self) -> Knot {
