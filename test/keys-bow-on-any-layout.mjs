@@ -39,11 +39,29 @@ await withTab(async tab => {
     assert.equal(await press(z, "KeyZ", ctrl | shift), "7 2 4", `Redo doesn't work in ${layout}.`)
   }
 
+  const advice = () => tab.run(() => document.querySelector("#advice")?.textContent)
+
+  for (const [g, a, d] of ["gad", "пфв", "ПФВ", "айб", "γαδ"]) {
+    await chooseTheCrossing()
+    await press(a, "KeyA")
+    for (const number of [4, 3, 2, 1]) {
+      await press(g, "KeyG")
+      const words = await advice()
+      assert.ok(words?.includes(` ${number} stroke`), `${g} doesn't ask Grandmother.`)
+      await (words.includes("across") ? press(a, "KeyA") : press(d, "KeyD"))
+    }
+    assert.equal(await tally(tab), "1 5 4")
+  }
+
   // A Latin layout goes by its letters, such as the French A and Dvorak's D.
   await chooseTheCrossing()
   for (const key of otherLatinKeys) {
     for (const code of ["KeyA", "KeyD"]) assert.equal(await press(key, code), "7 0 4", `${key} bows.`)
+    await press(key, "KeyG")
+    assert.equal(await advice(), undefined, `${key} asks Grandmother.`)
   }
   assert.equal(await press("a", "KeyQ"), "11 1 4")
   assert.equal(await press("d", "KeyH"), "7 2 4")
+  await press("g", "KeyU")
+  assert.ok(await advice())
 })

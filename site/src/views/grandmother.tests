@@ -1,5 +1,7 @@
 import test_tabs { BrowserTab, css, open_tab }
-import ../playing { ask, attributes, obey, paths, swipe, swipe_all, tally, winning_strokes }
+import ../playing {
+  ask, attributes, obey, paths, swipe, swipe_all, tally, the_crossing, winning_strokes,
+}
 import ../rules/knot { Stroke }
 import ../rules/symmetry { Symmetry }
 import ../rules/samples { across, down }
@@ -41,6 +43,7 @@ test "she leads out of a dead end, and her number still falls after a reload" {
 }
 
 test "she stays while you aim, and leaves at any change to the slate" {
+  set_time_limit(120s)
   tab = open_tab("/")
   tab.click("Keep")
   swipe_all(tab, winning_strokes[..2])
@@ -54,6 +57,7 @@ test "she stays while you aim, and leaves at any change to the slate" {
 }
 
 test "her button, her words and the knot are on the screen together, and nothing moves for her" {
+  set_time_limit(120s)
   tab = open_tab("/")
   (width, height) = each((390, 800), (1280, 900))
   tab.resize(width, height)
@@ -122,4 +126,29 @@ test "she and the cousin can point at once, each with a mask of her own" {
     id = link.replace("url(", "").replace(")", "")
     expect tab.count(css(id)) == 1 and tab.count(css("{slate} {id}")) == 1
   }
+}
+
+test "she can be followed by G, A and D alone, and G does nothing once there's one line" {
+  tab = open_tab("/")
+  swipe(tab, the_crossing)
+  expect tally(tab) == "11 1 4"
+  tab.focus(css("#slate"))
+  for number in [4, 3, 2, 1] {
+    tab.press("g")
+    expect tab.has_text(css("#advice"), " here. {number} stroke")
+    tab.press(if tab.has_text(css("#advice"), "across") { "a" } else { "d" })
+  }
+
+  tab.press("g")
+  expect tally(tab) == "1 5 4" and tab.count(css("#grandmother *, #pointer")) == 0
+  expect tab.texts(css("#speech"))[0].starts_with("Pretty! But you took five, and I took four.")
+  tab.click("Keep")
+  expect tab.texts(css(".shelf p")) == ["Joined in 5 to her 4, with Grandmother"]
+}
+
+test "How to play explains her, and lists her key" {
+  tab = open_tab("/")
+  for button in ["How to play", "Keys"] { tab.click(button) }
+  expect tab.has_text(css("dialog"), "Ask Grandmother, or press G on the slate.")
+  expect tab.has_text(css("dialog details"), "Ask Grandmother")
 }

@@ -33,6 +33,11 @@ pub view Help(children: view(), on.close) {
         "twin loops. Those share a color, and the camels’ twins have a duller shade of theirs."
       </p>
       <p>"A gap that cuts across a mirror always keeps lines apart. As you aim, those show red."</p>
+      <p>
+        "Stuck? Ask Grandmother, or press G on the slate. She points out a stroke for you to make, "
+        "and says how many are to go. If you ask before you’ve made one line, your cousin will "
+        "know, and your ornament will say so, even if you undo or start over. After that, it’s free."
+      </p>
       <details>
         <summary>"Keys"</summary>
         <p>"Press Tab until you reach the slate."</p>

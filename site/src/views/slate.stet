@@ -14,7 +14,7 @@ import ./grandmother { Grandmother }
 import ./guides { Bow, Guides, Rings, describe, row_and_column }
 import ./spotlight { Spotlight }
 
-pub type SlateKey = move(dx: Int, dy: Int) | bow(Direction) | let_go
+pub type SlateKey = move(dx: Int, dy: Int) | bow(Direction) | ask | let_go
 
 pub const slate_keys: List<Command<SlateKey>> = [
   Command { id: :move(-1, 0), label: "Choose a crossing to the left", keys: "left" },
@@ -23,6 +23,7 @@ pub const slate_keys: List<Command<SlateKey>> = [
   Command { id: :move(0, 1), label: "Choose one below", keys: "down" },
   Command { id: :bow(:across), label: "Bow across", keys: "a" },
   Command { id: :bow(:down), label: "Bow down", keys: "d" },
+  Command { id: :ask, label: "Ask Grandmother", keys: "g" },
   Command { id: :let_go, label: "Lift the bow", keys: "escape" },
 ]
 
@@ -93,6 +94,7 @@ pub view Slate() {
         @chosen = @chosen.map(at => neighbor(game.knot.frame, at, dx, dy)) else first_choice
       }
       :bow(direction) => if not event.repeat { bow_chosen(direction) }
+      :ask => if not event.repeat { ask() }
       :let_go => (@grip, @chosen) = (none, none)
     }
   }
@@ -119,7 +121,7 @@ pub view Slate() {
       class="stone face"
       tabindex="0"
       role="application"
-      aria-label="Your slate. The arrow keys choose a crossing. A bows across it, and D bows down."
+      aria-label="Your slate. The arrow keys choose a crossing. A bows across it, and D bows down. G asks Grandmother."
     >
       <ChalkDrawing
         number={own_drawing}
