@@ -1,5 +1,6 @@
 // A round as Undo's history holds it. Undo takes back strokes but not help, so it has to know which
-// of its steps belong to the same round. The puzzle can't tell it, since an ornament may share that.
+// of its steps belong to the same round. The puzzle can't tell it, since an ornament may share
+// that.
 import ./round { Round }
 
 // `number` goes up with each round that's dealt or taken from the shelf.

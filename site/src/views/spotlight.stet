@@ -12,9 +12,12 @@ const least_radius = 32.0
 // way the bow goes there.
 pub view Spotlight(number: Int, knot: Knot, at: Point, direction: Direction? = none) {
   layout = Layout.of(knot.frame)
-  radius = max(0.85 * layout.scale, least_radius)
-  own = layout.place_point(at)
   twins = knot.symmetry.twins(at)
+
+  // With four twins round the middle dot, each ring would cut through the next one's arrow.
+  is_crowded = direction is not none and twins.size == 4 and at.x.abs() + at.y.abs() == 1
+  radius = if is_crowded { 0.75 * layout.scale } else { max(0.85 * layout.scale, least_radius) }
+  own = layout.place_point(at)
   spots = twins.map(twin => layout.place_point(twin))
 
   <mask id="unlit-{number}"><AllBut spots={spots} radius={radius}/></mask>
