@@ -1,7 +1,9 @@
 import random
 import ./dealer { deal }
 import ./frame { Frame }
-import ./samples { Tangle, across, down }
+import ./round { Round }
+import ./samples { Pick, Tangle, across, down }
+import ./saved { SavedRound }
 import ./symmetry { Symmetry }
 
 fn number_for(knot: Knot) -> Int { Advice.on(knot)?.to_go else 0 }
@@ -85,4 +87,16 @@ test "she joins a knot in which every dot has a ring of its own" {
   // It takes a stroke to bring in each set of twin dots, after the first.
   dot_sets = Set.of(plait.frame.dots().map(dot => plait.symmetry.eldest(dot)))
   expect follow(rings) == dot_sets.size - 1
+}
+
+test "a round gets the same advice once it's been saved and restored" (
+  symmetry: Symmetry,
+  seed: u8,
+  picks: List<Pick>,
+) {
+  var played = Round(deal(:amulet, symmetry, seed))
+  for pick in picks { played.bow(pick.stroke_in(:amulet)) }
+  restored = SavedRound.of(played).restored() else panic("a dealt round checks")
+  expect Advice.on(restored.knot()) == Advice.on(played.knot())
+  expect number_for(played.knot()) < played.puzzle.cousin_score() + picks.size
 }
