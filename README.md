@@ -4,7 +4,7 @@ A knot puzzle in chalk. The mother camel's line is ochre, her calf's is white, a
 
 - **Swipe across or down** through a crossing to open a gap that way. Swipe along a gap to cross the lines again. Its symmetrical twins change too, and it all counts as one stroke. You can also tap a crossing and press a button, or use the arrow keys with A and D. Where a layout's letters aren't Latin, those are the keys in the places of A and D.
 - **Show me** has your cousin go through her solution on her own slate, which dims all but the stroke that she's showing. That has a bold ring, and its twins have dashed ones. She wastes one stroke, and it's for you to work out which.
-- **Ask Grandmother,** or press G on the slate, and she points out one stroke and says how many are to go, including that one. She starts from the knot as it stands, and takes a shortest way to one line. You make the stroke yourself, and she leaves at the next change to the slate. Asking changes no knot or count, and isn't a step for Undo.
+- **Ask Grandmother,** or press G on the slate (by letter or place, like A and D), and she points out one stroke and says how many are to go, including that one. She starts from the knot as it stands, and takes a shortest way to one line. You make the stroke yourself, and she leaves at the next change to the slate. Asking changes no knot or count, and isn't a step for Undo.
 - **Help is remembered.** Asking while the round has no score makes it helped, and Undo, Redo, Start over, a reload and a new tab don't clear that. The score counts as usual, but your cousin puts a win down to Grandmother, and so does an ornament's caption. A new deal starts unhelped, and Reshape brings an ornament back as it was kept.
 - **Choose** among five frames and four symmetries. Each choice deals a new knot.
 - **Undo** takes back a stroke and its place in the count, or brings back the last knot. Your score is the count when you first made one line, and reshaping after that is free. If the slate has the focus, it keeps it through Ctrl+Z and Ctrl+Shift+Z.
@@ -21,6 +21,8 @@ It's written in Stet, whose pages are experimental. It has only been tried in Ch
 
 - **Keep is how a design is made to last.** Undo's history ends at a reload, and with it any knot that a new one replaced. Closing a tab loses its slate if another tab was used since, and a crash can take the last minute's strokes.
 - **After a failed save, Keep may need a reload.** That happens if another tab then changes the shelf. The page says that saving failed, and the reload drops the ornaments that weren't saved.
+- **Help belongs to a round, and not to its puzzle.** An ornament that was kept before you asked, or a tab that was already open, has an unhelped round of its own. Start over stays in the same round, so asking after it also marks a win that Undo brings back.
+- **Help is stored with the strokes, and can be lost with them,** by a crash or a failed save. A tab that still runs the page from before Grandmother drops it from whatever that tab saves.
 - **An unreadable entry stays stored and counted,** and can't be rubbed out. A damaged round gives way to the first knot, unless the round that was changed last in any tab is sound.
 - **A frame's plan never changes,** since ornaments are rebuilt from their strokes. A different plan would be a new frame.
 - **The largest deals, and rounds of hundreds of strokes, take a while.** A shelf of 30 unsolved Roof ring ornaments, of 200 strokes each, loads in about four seconds.
@@ -52,12 +54,22 @@ The proofs cover calls that return, and none is about what a view draws. They ta
 - *Checked at run time:* that a line starts in the frame.
 - *Only tested:* counts above one, against a slow model and the drawing.
 
+**Following Grandmother makes one line, within the number of strokes that she said.**
+- *Proved:* whenever she answers, her stroke lands on the knot, and obeying her that many times makes one line. Make her stroke and ask again, and her number is lower by one. She has no advice just when the knot is one line, and she knows whether her stroke lowers the count.
+- *Checked at run time:* that proof rests on her playing the whole way out each time that she's asked.
+- *Only tested:* that she finds a way from every knot, and that none is shorter. The top of rules/advice.stet says why both hold. Tests compare her with a search of one and two strokes, and with the cousin's score. After 60 random strokes her number averages at most 10, and is highest in Roof ring with One mirror, at about 8.
+- *Also only tested:* her words, her pointer, and that a restored round gets the same advice. A script times her along the longest way, which has 49 strokes.
+
+**Asking changes no knot, score, export or ornament, and a helped round never passes for an unhelped one.**
+- *Proved:* asking leaves a round's puzzle, strokes and score alone, and makes it helped just if it has no score. Strokes and Start over don't change whether it's helped, and nor does turning it into its stored form and back. Help is carried from one step of the history to another just if they're of the same round.
+- *Only tested:* that the page does those things, which random sessions compare with a model. So are reloads and new tabs, the export, the shelf, the captions and the cousin's words.
+
 **Twins change together.**
 - *Proved:* a stroke rejoins its junction and that one's twins in a new way, and no others. After a list of strokes, each junction is as the strokes at it and its twins, in order, have left it.
 - *Only tested:* that the frames are symmetrical, and that the lines are then true mirror images or turned copies.
 
 **The export matches the slate.**
-- *Only tested:* the file is the slate's own SVG element, written out. Each of its elements and attributes is compared with the page's, in every frame and symmetry. A script compares their pixels on the built page, for five samples at three screen widths, on the slate and the shelf. The aiming marks, puffs, race and rounded corners aren't part of the drawing, and aren't exported.
+- *Only tested:* the file is the slate's own SVG element, written out. Each of its elements and attributes is compared with the page's, in every frame and symmetry. A script compares their pixels on the built page, for five samples at three screen widths, on the slate and the shelf. The aiming marks, Grandmother's pointer, puffs, race and rounded corners aren't part of the drawing, and aren't exported.
 
 **What you keep stays as you kept it.**
 - *Proved:* adding an ornament to the shelf, or taking one off, leaves the others as they were and in order. When a shelf's entries are sorted out, each is either read or set aside, and none is dropped. The shelf has a spare copy, and its list has just the ornaments that are in either.
@@ -68,16 +80,16 @@ The proofs cover calls that return, and none is about what a view draws. They ta
 - *Checked by the compiler:* only web_audio.stet can reach the browser's sound.
 - *Only tested:* that it catches whatever is thrown. A script breaks each part of the sound that the page uses, at the first note, a later one, the lullaby and Mute. Play goes on in silence, and the next stroke tries the sound again.
 
-Gestures, keys, the focus, Undo and the camels' mood are tested. Scripts press the keys of other layouts, and measure the cousin's rings in pictures of her slate. The fiddle is only tested to play without an error, and nobody has listened to it.
+Gestures, keys, the focus, Undo and the camels' mood are tested. So is Grandmother's place on a phone and a laptop. Nothing moves to make room for her, though a slate that's partly off the screen scrolls into view as it takes the focus. Scripts press the keys of other layouts, and measure the cousin's rings in pictures of her slate. The fiddle is only tested to play without an error, and nobody has listened to it.
 
 ## The code
 
 | In site/src | What it has |
 |-|-|
-| rules/ | The lattice, frames, symmetries, lines, the dealer, the score and what's stored. It has no vars or views, and most of the claims. Start at lattice.stet. |
+| rules/ | The lattice, frames, symmetries, lines, the dealer, Grandmother's advice, the score and what's stored. It has no vars or views, and most of the claims. Start at lattice.stet. |
 | drawing/ | Plain geometry: curves, colors, aiming and the camels' poses. The other claims are in strands.stet. |
 | views/ | The parts of the page, with their styles. |
 | game.stet, keepsakes.stet, fiddle.stet | The current round, the shelf and the sound. |
 | web_audio.stet | The browser's sound, as calls that fail where the browser throws. |
 
-The page uses Stet's look, icons, dialog, toasts, tooltips, shortcuts and extra/undo. It leaves out widgets/floating for the two Bow buttons, since a popup would cover the knot, so they sit on the slate's ledge.
+The page uses Stet's look, icons, dialog, toasts, tooltips, shortcuts and extra/undo. It leaves out widgets/floating for the two Bow buttons, since a popup would cover the knot, so they sit on the slate's ledge. Grandmother has a row below it for the same reason.
