@@ -8,12 +8,10 @@ import { click, loadAfresh, tally, withTab } from "./support/playing.mjs"
 
 function storedRound() { return JSON.parse(sessionStorage["tab-round"]) }
 
-async function askAndTime() {
-  const began = performance.now()
+async function ask() {
   document.querySelector(".grandmother button").click()
-  await null
   while (!document.querySelector("#advice")) await new Promise(requestAnimationFrame)
-  return { words: document.querySelector("#advice").textContent, ms: performance.now() - began }
+  return document.querySelector("#advice").textContent
 }
 
 // These leave a fence at each junction on one side of the mirror, after some idle strokes that make
@@ -37,15 +35,23 @@ await withTab(async tab => {
   await loadAfresh(tab, { round: JSON.stringify({ ...dealt, strokes: fencesFor(dealt) }) })
   assert.match(await tally(tab), /^89 /)
 
+  // The other scripts run beside this one, so it counts only the time that the page itself works.
+  await tab.send("Performance.enable")
+  async function msWorked() {
+    const { metrics } = await tab.send("Performance.getMetrics")
+    return 1000 * metrics.find(it => it.name === "ThreadTime").value
+  }
+
   let slowest = 0
   for (let toGo = 49; toGo > 0; toGo--) {
-    const { words, ms } = await tab.run(askAndTime)
+    const before = await msWorked()
+    const words = await tab.run(ask)
     assert.ok(words.includes(` here. ${toGo} stroke`), `She said "${words}" with ${toGo} to go.`)
-    slowest = Math.max(slowest, ms)
+    slowest = Math.max(slowest, await msWorked() - before)
     await click(tab, words.split(" here.")[0])
   }
 
   assert.match(await tally(tab), /^1 /)
   console.log(`Her slowest answer took ${Math.round(slowest)} ms.`)
-  assert.ok(slowest < 1000)
+  assert.ok(0 < slowest && slowest < 1000)
 })
