@@ -7,6 +7,7 @@ A knot puzzle in chalk. The mother camel's line is ochre, her calf's is white, a
 - **Ask Grandmother,** or press G on the slate (by letter or place, like A and D), and she points out one stroke and says how many are to go, including that one. She starts from the knot as it stands, and takes a shortest way to one line. You make the stroke yourself, and she leaves at the next change to the slate. Asking changes no knot or count, and isn't a step for Undo.
 - **Help is remembered.** Asking while the round has no score makes it helped, and Undo, Redo, Start over, a reload and a new tab don't clear that. The score counts as usual, but your cousin puts a win down to Grandmother, and so does an ornament's caption. A new deal starts unhelped, and Reshape brings an ornament back as it was kept.
 - **Choose** among five frames and four symmetries. Each choice deals a new knot.
+- **Challenge her** begins a new, unhelped round on the knot as it stands, and is one step for Undo. Your cousin stops any showing and has her go, in one stroke more than the shortest way. Start over then goes back to your knot, and the slate takes the focus. The button is disabled while the round has no strokes, and also while the knot is one line, since she couldn't be beaten on that. Any other knot will do, even one where the camels already share a line.
 - **Undo** takes back a stroke and its place in the count, or brings back the last knot. Your score is the count when you first made one line, and reshaping after that is free. If the slate has the focus, it keeps it through Ctrl+Z and Ctrl+Shift+Z.
 - **Keep** puts a design on your shelf, and **Export SVG** saves it as a file. **Reshape** puts it back on the slate, and moves the focus there. The shelf and the current knot are stored in your browser. Tabs share the shelf, but each has its own slate, and a new tab starts from the one that was changed last.
 
@@ -63,6 +64,8 @@ The proofs cover calls that return, and none is about what a view draws. They ta
 **Asking changes no knot, score, export or ornament, and a helped round never passes for an unhelped one.**
 - *Proved:* asking leaves a round's puzzle, strokes and score alone, and makes it helped just if it has no score. Strokes and Start over don't change whether it's helped, and nor does turning it into its stored form and back. Help is carried from one step of the history to another just if they're of the same round.
 - *Only tested:* that the page does those things, which random sessions compare with a model. So are reloads and new tabs, the export, the shelf, the captions and the cousin's words.
+
+**Challenging her never changes the drawing, its export or a kept ornament, and Undo brings back the earlier round as you left it.**
 
 **Twins change together.**
 - *Proved:* a stroke rejoins its junction and that one's twins in a new way, and no others. After a list of strokes, each junction is as the strokes at it and its twins, in order, have left it.
