@@ -1,7 +1,7 @@
 // Searches for a puzzle: a starting knot, a way through it, and the cousin's slightly longer way.
 import random { Rng }
 import ./frame { Frame }
-import ./herd { Herd, work_left }
+import ./herd { Herd, calf_step, work_left }
 import ./knot { Knot, Stroke }
 import ./puzzle { Puzzle }
 import ./sketch { looks_the_part, sketch }
@@ -25,6 +25,9 @@ pub fn deal(
   claim terminates
   claim sketch.sketch.calls.size <= tries + 20 and puzzle_from.calls.size <= tries + 20
   claim result.start.frame == frame and result.start.symmetry == symmetry
+
+  // The mother and the calf start on different lines.
+  claim are_apart(result.start)
 
   // The player can see that it's a new knot.
   claim if previous is some(knot) and knot.frame == frame {
@@ -51,8 +54,14 @@ fn look_alike(a: Knot, b: Knot) -> Bool {
   a.frame == b.frame and a.frame.junctions().all(at => a.join_at(at) == b.join_at(at))
 }
 
+fn are_apart(knot: Knot) -> Bool {
+  claim result == not Herd.of(knot).mother.has(calf_step)
+
+  Herd.of(knot).calf is not none
+}
+
 fn puzzle_from(start: Knot, edit rng: Rng) -> Puzzle? {
-  if not looks_the_part(start) { return none }
+  if not are_apart(start) or not looks_the_part(start) { return none }
   shortcut = try finish(start, [], edit rng)
 
   // The cousin is quick but vain, and spends a stroke on looks alone.

@@ -1,5 +1,5 @@
 import ./round { Round, Verdict }
-import ./samples { across }
+import ./samples { across, down }
 
 test "every frame and symmetry deals the knot that the story tells of" {
   set_time_limit(120s)
@@ -43,6 +43,13 @@ test "a boast that isn't a solution, or that can't be beaten, is refused" {
   expect Puzzle.checked(start, cousin + cousin, shortcut) is none
   expect Puzzle.checked(start, cousin + [across(0, 0)], shortcut) is none
   expect Puzzle.checked(start, shortcut, shortcut) is none
+}
+
+test "a puzzle can start with the camels on one line, but not with no strays as well" {
+  shared = deal(:rug, :quarter_turn, 12).start.after([across(3, 0), across(4, 1)])
+  (idle, last) = ([across(4, 1), across(4, 1)], [down(5, 4)])
+  expect not are_apart(shared) and Puzzle.checked(shared, idle[..] + last, last)?.start == shared
+  expect Puzzle.checked(shared.after(last), idle, []) is none
 }
 
 test "strokes that are made after there's one line don't count, for the cousin or the shortcut" {

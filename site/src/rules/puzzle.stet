@@ -1,5 +1,5 @@
 // A starting knot, which can't exist without the strokes that solve it.
-import ./herd { Herd, calf_step, is_one_line }
+import ./herd { is_one_line }
 import ./knot { Knot, Stroke }
 
 pub type Puzzle {
@@ -7,8 +7,6 @@ pub type Puzzle {
   pub readonly cousin_strokes: List<Stroke>,
   pub readonly shortcut: List<Stroke>,
 }
-  // The mother and the calf start on different lines.
-  claim are_apart(@start)
   // The cousin's strokes all land on the knot, and it's her last that first makes it one line.
   claim is_solution(@start, @cousin_strokes)
   // She can always be beaten.
@@ -18,12 +16,6 @@ pub spec fn is_solution(start: Knot, strokes: [Stroke]) -> Bool {
   (every stroke in strokes { start.frame.can_bow(stroke.at) })
     and is_one_line(start.after(strokes))
     and every made in 0..strokes.size { not is_one_line(start.after(strokes[..made])) }
-}
-
-pub fn are_apart(knot: Knot) -> Bool {
-  claim result == not Herd.of(knot).mother.has(calf_step)
-
-  Herd.of(knot).calf is not none
 }
 
 fn solves(start: Knot, strokes: [Stroke]) -> Bool {
@@ -41,15 +33,14 @@ fn solves(start: Knot, strokes: [Stroke]) -> Bool {
 // The dealer and the browser's storage only propose a puzzle. This decides.
 pub fn Puzzle.checked(start: Knot, cousin_strokes: [Stroke], shortcut: [Stroke]) -> Puzzle? {
   spec both_solve = is_solution(start, cousin_strokes) and is_solution(start, shortcut)
-  claim (result is not none)
-    == (are_apart(start) and shortcut.size < cousin_strokes.size and both_solve)
+  claim (result is not none) == (shortcut.size < cousin_strokes.size and both_solve)
   claim if result is some(puzzle) {
     identical(puzzle.start, start)
       and puzzle.cousin_strokes == cousin_strokes
       and puzzle.shortcut == shortcut
   }
 
-  if not are_apart(start) or shortcut.size >= cousin_strokes.size { return none }
+  if shortcut.size >= cousin_strokes.size { return none }
   if not solves(start, cousin_strokes) or not solves(start, shortcut) { return none }
   Puzzle { start, cousin_strokes, shortcut }
 }
