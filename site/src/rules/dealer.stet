@@ -77,7 +77,7 @@ fn puzzle_from(start: Knot, edit rng: Rng) -> Puzzle? {
 }
 
 // Adds strokes that each leave less work, until there's none. Gives none if it gets stuck.
-fn finish(start: Knot, opening: [Stroke], edit rng: Rng) -> List<Stroke>? {
+pub fn finish(start: Knot, opening: [Stroke], edit rng: Rng) -> List<Stroke>? {
   var strokes: List<Stroke> = opening
   for _ in 0..=work_left(start.after(opening)) {
     so_far = work_left(start.after(strokes))
