@@ -51,7 +51,7 @@ view Page() {
       <Toolbar/>
     </section>
     <aside>
-      <Cousin key={game.round.puzzle.cousin_strokes} round={game.round}/>
+      <Cousin key={(game.round.puzzle.cousin_strokes, game.challenges_made)} round={game.round}/>
       <Choices/>
     </aside>
     <section class="shelf"><Shelf/></section>

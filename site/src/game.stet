@@ -4,6 +4,7 @@ import extra/undo { History }
 import ./fiddle
 import ./rules/advice { Advice }
 import ./rules/attempt { Attempt }
+import ./rules/challenge { puzzle_on }
 import ./rules/dealer { deal }
 import ./rules/frame { Frame }
 import ./rules/herd { Herd }
@@ -44,8 +45,12 @@ pub var fresh_stroke: Stroke? = none
 // What Grandmother said, if she has been asked since the slate last changed.
 pub var given_advice: Advice? = none
 
+// Each challenge ends the cousin's showing, even if her strokes come out the same as before.
+pub var challenges_made = 0
+
 pub live knot = @round.knot()
 pub live line_count = Herd.of(@knot).line_count()
+pub live can_challenge = not @round.strokes.is_empty() and @line_count > 1
 pub live warmth = mood.warmth(@round.puzzle.start, @knot)
 
 pub live news = if @fresh_stroke is none {
@@ -69,6 +74,12 @@ pub fn ask_grandmother() {
 pub fn deal_new(frame: Frame, symmetry: Symmetry) {
   seed = Random.below(seed_count)
   put_on_slate(Round(deal(frame, symmetry, seed, previous: @round.puzzle.start)))
+}
+
+pub fn challenge_cousin() {
+  puzzle = puzzle_on(@knot, Random.below(seed_count)) else return
+  put_on_slate(Round(puzzle))
+  @challenges_made += 1
 }
 
 pub fn start_over() {

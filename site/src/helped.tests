@@ -1,22 +1,15 @@
 // A helped round should never pass for an unhelped one, nor the other way round.
-import json
 import random
-import test_tabs { BrowserTab, css, open_tab }
-import ./playing { ask, obey, paths, quick_win, swipe, swipe_all, tally, the_crossing }
-import ./rules/saved { SavedRound }
+import test_tabs { css, open_tab }
+import ./playing {
+  ask, captions, obey, paths, quick_win, round_in, speech, swipe, swipe_all, tally, the_crossing,
+}
 import ./views/chalk_drawing { first_shelf_drawing }
 
 with test_tabs
 
 const with_help = "You took three, and I took four? That was Grandmother's doing."
 const without_help = "You took three, and I took four? My chalk was damp. Another!"
-
-fn speech(tab: BrowserTab) -> Text { tab.texts(css("#speech")).join("") }
-fn captions(tab: BrowserTab) -> List<Text> { tab.texts(css(".shelf p")) }
-
-fn round_in(tab: BrowserTab) -> SavedRound {
-  json.decode<SavedRound>(tab.stored(:session, "tab-round") else panic("a tab saves its round"))
-}
 
 test "a win by following her is Grandmother's doing, and Reshape brings it back so" {
   tab = open_tab("/")
@@ -106,7 +99,7 @@ test "an ornament and a round from before Grandmother open as they were, unhelpe
   expect speech(tab) == without_help and paths(tab) == paths(tab, first_shelf_drawing)
 }
 
-type Step = ask | obey | bow | undo | redo | start_over | new_knot | keep | reshape
+type Step = ask | obey | bow | undo | redo | start_over | new_knot | challenge | keep | reshape
 
 // The model lists the round that each step of the history belongs to, and has one flag for each
 // round.
@@ -127,6 +120,7 @@ test "in a random session, a round is helped just if she was asked in it before 
       :redo => "Redo"
       :start_over => "Start over"
       :new_knot => "New knot"
+      :challenge => "Challenge her"
       :keep => if tab.is_visible("Kept") { "Kept" } else { "Keep" }
       :reshape => css(".shelf li:first-child button", text: "Reshape")
     }
@@ -143,7 +137,7 @@ test "in a random session, a round is helped just if she was asked in it before 
       else => {}
     }
 
-    is_new_round = step is :new_knot | :reshape and round_in(tab) != before
+    is_new_round = step is :new_knot | :challenge | :reshape and round_in(tab) != before
     if is_new_round { is_helped.push(step == :reshape and newest_is_helped) }
     if is_new_round or step is :obey | :bow | :start_over {
       rounds = rounds[..=now] + [if is_new_round { is_helped.size - 1 } else { rounds[now] }]

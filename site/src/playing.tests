@@ -1,10 +1,12 @@
 // Steps and questions that the page's tests share.
+import json
 import test_tabs { BrowserTab, css }
 import ./drawing/layout { Layout }
 import ./drawing/reading { count_woven_lines }
 import ./rules/frame { Frame }
 import ./rules/knot { Stroke }
 import ./rules/samples { across, down }
+import ./rules/saved { SavedRound }
 
 // These solve the first knot in one stroke fewer than the cousin, by way of 9 lines and then 5.
 pub const winning_strokes: List<Stroke> = [across(3, 0), across(4, 1), down(5, 4)]
@@ -41,6 +43,13 @@ pub fn obey(tab: BrowserTab) {
 
 // The lines, the player's strokes and the cousin's.
 pub fn tally(tab: BrowserTab) -> Text { tab.texts(css(".tally dd")).join(" ") }
+
+pub fn speech(tab: BrowserTab) -> Text { tab.texts(css("#speech")).join("") }
+pub fn captions(tab: BrowserTab) -> List<Text> { tab.texts(css(".shelf p")) }
+
+pub fn round_in(tab: BrowserTab) -> SavedRound {
+  json.decode<SavedRound>(tab.stored(:session, "tab-round") else panic("a tab saves its round"))
+}
 
 // One attribute of each of some elements that are side by side.
 pub fn attributes(tab: BrowserTab, selector: Str, name: Str) -> List<Text> {

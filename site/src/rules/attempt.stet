@@ -3,7 +3,7 @@
 // that.
 import ./round { Round }
 
-// `number` goes up with each round that's dealt or taken from the shelf.
+// `number` goes up with each round that's dealt, made by a challenge or taken from the shelf.
 pub data Attempt { round: Round, number: Int = 0 }
 
 // A round that's just like the present one changes nothing, and so isn't a step for Undo.

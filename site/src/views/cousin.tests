@@ -1,12 +1,10 @@
 import test_tabs { BrowserTab, css, open_tab }
-import ../playing { lines_drawn, paths, swipe, swipe_all, tally, winning_strokes }
+import ../playing { lines_drawn, paths, speech, swipe, swipe_all, tally, winning_strokes }
 import ../rules/knot { Stroke }
 import ../rules/samples { across, down }
 import ./chalk_drawing { first_shelf_drawing }
 
 with test_tabs
-
-fn speech(tab: BrowserTab) -> Text { tab.texts(css("#speech")).join("") }
 
 // Reads her stroke from the solid ring on her slate, and from the words under it.
 fn stroke_shown(tab: BrowserTab) -> Stroke {

@@ -32,6 +32,7 @@ pub view Toolbar() {
         "Start over"
       </button>
       <button on.click={game.deal_new(game.knot.frame, game.knot.symmetry)}>"New knot"</button>
+      <button disabled={not game.can_challenge} on.click={challenge()}>"Challenge her"</button>
     </div>
     <div>
       <button
@@ -47,4 +48,9 @@ pub view Toolbar() {
       </button>
     </div>
   </div>
+}
+
+fn challenge() {
+  game.challenge_cousin()
+  Window.focus("slate")
 }
