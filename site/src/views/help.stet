@@ -38,6 +38,11 @@ pub view Help(children: view(), on.close) {
         "and says how many are to go. If you ask before you’ve made one line, your cousin will "
         "know, and your ornament will say so, even if you undo or start over. After that, it’s free."
       </p>
+      <p>
+        "Bowed a handsome tangle? Challenge her begins a new round on the knot that’s on your slate. "
+        "Your cousin has her go at it, and your count starts again. It takes a round with some "
+        "strokes, and a knot of more than one line. Undo brings back the round that you left."
+      </p>
       <details>
         <summary>"Keys"</summary>
         <p>"Press Tab until you reach the slate."</p>

@@ -1,0 +1,36 @@
+import test_tabs { css, open_blank_tab, open_tab }
+
+with test_tabs
+
+const labels: List<Text> = [
+  "Undo", "Redo", "Start over", "New knot", "Challenge her", "Keep", "Export SVG",
+]
+
+test "the toolbar takes at most two rows on a phone, in order, with no sideways scroll" {
+  tab = open_blank_tab()
+  if each(false, true) { tab.add_touch_screen() }
+  tab.resize(390, 800)
+  tab.visit("/")
+  boxes = labels.map(label => tab.bounding_box(label))
+  expect Set.of(boxes.map(box => box.y.to_int())).size <= 2
+  expect boxes == boxes.sorted_by(box => (box.y.to_int() else 0, box.x.to_int() else 0))
+  expect boxes.all(box => 0.0 <= box.x and box.x + box.width <= 390.0)
+  expect not tab.overflows_horizontally(css("html"))
+}
+
+test "the toolbar is all in view on a laptop" {
+  tab = open_tab("/")
+  height = each(800, 900)
+  tab.resize(1280, height)
+  for label in labels {
+    box = tab.bounding_box(label)
+    expect 0.0 <= box.y and box.y + box.height <= F64(height)
+    expect 0.0 <= box.x and box.x + box.width <= 1280.0
+  }
+}
+
+test "How to play explains Challenge her" {
+  tab = open_tab("/")
+  tab.click("How to play")
+  expect tab.has_text(css("dialog"), "Challenge her begins a new round on the knot")
+}
