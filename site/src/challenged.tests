@@ -83,7 +83,7 @@ test "a challenge is unhelped, and the round before it stays helped" {
   _ = ask(tab)
   expect tab.count(css("#advice, #pointer")) == 2
   tab.click("Challenge her")
-  expect tab.count(css("#grandmother *, #pointer")) == 0
+  expect tab.count(css("#grandmother *, #pointer, .chosen")) == 0
   swipe_all(tab, way_home)
   tab.click("Keep")
   for _ in 0..5 { tab.press("ctrl+z") }
@@ -134,7 +134,8 @@ test "a keyboard player can challenge her and go straight on" {
   for key in ["up", "a"] { tab.press(key) }
   while not tab.is_focused("Challenge her") { tab.press("tab") }
   tab.press("enter")
-  expect tab.is_focused(css("#slate"))
+  expect tab.is_focused(css("#slate")) and tab.count(css(".chosen")) == 1
+  expect tab.has_text(css("#choice"), "row 6, column 7")
   for number in [4, 3, 2, 1] {
     tab.press("g")
     expect tab.has_text(css("#advice"), " here. {number.with_noun("stroke", "strokes")} to go.")

@@ -45,7 +45,7 @@ pub var fresh_stroke: Stroke? = none
 // What Grandmother said, if she has been asked since the slate last changed.
 pub var given_advice: Advice? = none
 
-// Each challenge ends the cousin's showing, even if her strokes come out the same as before.
+// The views can't tell a challenge by the round, since the cousin's strokes may come out the same.
 pub var challenges_made = 0
 
 pub live knot = @round.knot()

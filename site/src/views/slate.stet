@@ -6,7 +6,7 @@ import ../drawing/aim { Swipe, junction_under, neighbor }
 import ../drawing/layout { slate_size }
 import ../drawing/vector { Vector }
 import ../game
-import ../rules/knot { Direction, Stroke }
+import ../rules/knot { Direction, Knot, Stroke }
 import ../rules/lattice { Point }
 import ./chalk_drawing { ChalkDrawing, own_drawing }
 import ./effects { Puffs, Race }
@@ -48,6 +48,7 @@ pub view Slate() {
   var grip: Grip? = none
   var hovered: Point? = none
   var chosen: Point? = none
+  var pointed_out: (Knot, Point)? = none
   var listener = shortcuts.Listener()
 
   live aimed = @grip?.swipe.stroke(game.knot.frame)
@@ -84,6 +85,7 @@ pub view Slate() {
     game.ask_grandmother()
     advice = game.given_advice else return
     @chosen = advice.stroke.at
+    @pointed_out = (game.knot, advice.stroke.at)
     Window.focus("slate")
   }
 
@@ -105,6 +107,13 @@ pub view Slate() {
     restart on game.knot.frame
 
     (@grip, @hovered, @chosen) = (none, none, none)
+  }
+
+  // A challenge is unhelped, so the rings can't stay where Grandmother put them on this knot.
+  task drop_her_choice {
+    restart on game.challenges_made
+
+    if @chosen is some(at) and @pointed_out == (game.knot, at) { @chosen = none }
   }
 
   // A button that's let go in another window is never reported.
