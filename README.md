@@ -7,7 +7,7 @@ A knot puzzle in chalk. The mother camel's line is ochre, her calf's is white, a
 - **Ask Grandmother,** or press G on the slate (by letter or place, like A and D), and she points out one stroke and says how many are to go, including that one. She starts from the knot as it stands, and takes a shortest way to one line. You make the stroke yourself, and she leaves at the next change to the slate. Asking changes no knot or count, and isn't a step for Undo.
 - **Help is remembered.** Asking while the round has no score makes it helped, and Undo, Redo, Start over, a reload and a new tab don't clear that. The score counts as usual, but your cousin puts a win down to Grandmother, and so does an ornament's caption. A new deal starts unhelped, and Reshape brings an ornament back as it was kept.
 - **Choose** among five frames and four symmetries. Each choice deals a new knot.
-- **Challenge her** begins a new, unhelped round on the knot as it stands, and is one step for Undo. Your cousin stops any showing and has her go, in one stroke more than the shortest way. Start over then goes back to your knot, and the slate takes the focus. The button is disabled while the round has no strokes, and also while the knot is one line, since she couldn't be beaten on that. Any other knot will do, even one where the camels already share a line.
+- **Challenge her** begins a new, unhelped round on the knot as it stands, and is one step for Undo. Your cousin stops any showing and has her go, in one stroke more than the shortest way. Start over then goes back to your knot, and the slate takes the focus. Your chosen junction stays, unless Grandmother pointed it out. The button is disabled while the round has no strokes, and also while the knot is one line, since she couldn't be beaten on that. Any other knot will do, even one where the camels already share a line.
 - **Undo** takes back a stroke and its place in the count, or brings back the last knot. Your score is the count when you first made one line, and reshaping after that is free. If the slate has the focus, it keeps it through Ctrl+Z and Ctrl+Shift+Z.
 - **Keep** puts a design on your shelf, and **Export SVG** saves it as a file. **Reshape** puts it back on the slate, and moves the focus there. The shelf and the current knot are stored in your browser. Tabs share the shelf, but each has its own slate, and a new tab starts from the one that was changed last.
 
@@ -24,6 +24,8 @@ It's written in Stet, whose pages are experimental. It has only been tried in Ch
 - **After a failed save, Keep may need a reload.** That happens if another tab then changes the shelf. The page says that saving failed, and the reload drops the ornaments that weren't saved.
 - **Help belongs to a round, and not to its puzzle.** An ornament that was kept before you asked, or a tab that was already open, has an unhelped round of its own. Start over stays in the same round, so asking after it also marks a win that Undo brings back.
 - **Help is stored with the strokes, and can be lost with them,** by a crash or a failed save. A tab that still runs the page from before Grandmother drops it from whatever that tab saves.
+- **A challenge is unhelped, however you came by its knot,** even by following Grandmother.
+- **A tab that still runs the page from before Challenge her** calls a challenge's ornament damaged if its camels start on one line. It stays stored, and a reload brings it back.
 - **An unreadable entry stays stored and counted,** and can't be rubbed out. A damaged round gives way to the first knot, unless the round that was changed last in any tab is sound.
 - **A frame's plan never changes,** since ornaments are rebuilt from their strokes. A different plan would be a new frame.
 - **The largest deals, and rounds of hundreds of strokes, take a while.** A shelf of 30 unsolved Roof ring ornaments, of 200 strokes each, loads in about four seconds.
@@ -38,16 +40,16 @@ The proofs cover calls that return, and none is about what a view draws. They ta
 
 **Every starting knot can become one line. The cousin's score is a real solution, and can be beaten.**
 - *Proved:* no puzzle can exist without her strokes and a shorter list, each of which makes one line at its last stroke and no sooner. Her score is the count of those strokes. Copying them ties with her, and the shorter list wins.
-- *Checked at run time:* that proof rests on a check of each puzzle as it's dealt or loaded, which is proved to refuse no sound one.
+- *Checked at run time:* that proof rests on a check of each puzzle as it's dealt, made for a challenge or loaded, which is proved to refuse no sound one.
 - *Only tested:* her boasts, and the strokes that her slate shows. The shorter list isn't always the shortest.
 
 **Her spare stroke has no fixed place, and she never calls it needless.**
 - *Proved:* before her last stroke, what she says of one depends only on the counts of lines before and after it.
-- *Only tested:* the words themselves, and the place. Over 60 deals in each frame and symmetry, leaving out the stroke at any one place in her list, counted from either end, wins at most 45. A stored round keeps her strokes in their order.
-- *Not hidden:* the counts can still be a clue. With One mirror, a stroke that she needs nearly always lowers the count, so her first "Trust me" is the spare one in about 19 deals of 20. In the other symmetries, it is in about half.
+- *Only tested:* the words themselves, and the place. Over 60 deals in each frame and symmetry, leaving out the stroke at any one place in her list, counted from either end, wins at most 45. The same goes for 60 challenges on each of three knots, counting from the start. A stored round keeps her strokes in their order.
+- *Not hidden:* the counts can still be a clue. With One mirror, a stroke that she needs nearly always lowers the count, so her first "Trust me" is the spare one in about 19 deals of 20. In the other symmetries, it is in about half. And if you challenge her one stroke from the end, she takes two, so the spare one can only be her first.
 
 **Dealing a knot ends.**
-- *Proved:* a deal ends, within 20 sketches more than the tries that it's given. Its knot has the frame and symmetry that were asked for, and looks different from the one that it's told to replace.
+- *Proved:* a deal ends, within 20 sketches more than the tries that it's given. Its knot has the frame and symmetry that were asked for, has the mother and the calf on different lines, and looks different from the one that it's told to replace.
 - *Only tested:* that it ends with a puzzle, and that the page tells it the last starting knot. After 20 tries it falls back on a spare seed, which is tried in every frame and symmetry, as is how often a sketch succeeds.
 
 **One line means one line, and your score is exact.**
@@ -66,6 +68,9 @@ The proofs cover calls that return, and none is about what a view draws. They ta
 - *Only tested:* that the page does those things, which random sessions compare with a model. So are reloads and new tabs, the export, the shelf, the captions and the cousin's words.
 
 **Challenging her never changes the drawing, its export or a kept ornament, and Undo brings back the earlier round as you left it.**
+- *Proved:* her go ends, and the puzzle that it gives starts from the very knot that she was given. She takes just one stroke more than the shorter list. She declines a knot just if it's one line.
+- *Only tested:* that she finds a way and a stroke to waste on every other knot, and that the shorter list is as short as Grandmother's way. rules/challenge.stet says why both hold. If she didn't find them, the page would report an error and leave the round alone.
+- *Also only tested:* that the page gives her the knot on the slate, and starts the round unhelped. So are the export, the shelf, Undo and Redo, reloads and new tabs. A script times her on the longest way, where she takes about 0.3 s.
 
 **Twins change together.**
 - *Proved:* a stroke rejoins its junction and that one's twins in a new way, and no others. After a list of strokes, each junction is as the strokes at it and its twins, in order, have left it.
@@ -83,13 +88,13 @@ The proofs cover calls that return, and none is about what a view draws. They ta
 - *Checked by the compiler:* only web_audio.stet can reach the browser's sound.
 - *Only tested:* that it catches whatever is thrown. A script breaks each part of the sound that the page uses, at the first note, a later one, the lullaby and Mute. Play goes on in silence, and the next stroke tries the sound again.
 
-Gestures, keys, the focus, Undo and the camels' mood are tested. So is Grandmother's place on a phone and a laptop. Nothing moves to make room for her, though a slate that's partly off the screen scrolls into view as it takes the focus. Scripts press the keys of other layouts, and measure the cousin's rings in pictures of her slate. The fiddle is only tested to play without an error, and nobody has listened to it.
+Gestures, keys, the focus, Undo and the camels' mood are tested. So are the toolbar's place and Grandmother's, on a phone and a laptop. Nothing moves to make room for her, though a slate that's partly off the screen scrolls into view as it takes the focus. Scripts press the keys of other layouts, and measure the cousin's rings in pictures of her slate. The fiddle is only tested to play without an error, and nobody has listened to it.
 
 ## The code
 
 | In site/src | What it has |
 |-|-|
-| rules/ | The lattice, frames, symmetries, lines, the dealer, Grandmother's advice, the score and what's stored. It has no vars or views, and most of the claims. Start at lattice.stet. |
+| rules/ | The lattice, frames, symmetries, lines, the dealer, the cousin's go at a challenge, Grandmother's advice, the score and what's stored. It has no vars or views, and most of the claims. Start at lattice.stet. |
 | drawing/ | Plain geometry: curves, colors, aiming and the camels' poses. The other claims are in strands.stet. |
 | views/ | The parts of the page, with their styles. |
 | game.stet, keepsakes.stet, fiddle.stet | The current round, the shelf and the sound. |
