@@ -32,16 +32,22 @@ It's written in Stet, whose pages are experimental. It has only been tried in Ch
 
 ## The rules that it keeps
 
-The proofs cover calls that return, and none is about what a view draws. They take as given which dots a plan has, which junctions can be bowed, and how a line passes through each kind of join. Those are tested.
+A *junction* is a place where lines cross or turn back at a gap. A *puzzle* is a starting knot with two ways to one line: the cousin's, and a shorter way that beats her.
+
+The proofs are about the game's rules, and these gaps apply to them all:
+- It's only tested that the page uses the rules on the right knot and round, and then shows and stores their answers.
+- The proofs take as given each frame's shape, which junctions can be bowed, and how a line passes through a crossing or a gap. Those are tested.
+- Counts of lines above one are only tested, against a slow model and the drawing.
+- The proofs are about the answers that the rules give. That the rules give an answer, and don't stop with an error, is mostly only tested.
 
 **Strands alternate over and under.**
-- *Proved:* along any line, all the way round, each crossing is the opposite of the one before. Of two strands at a crossing, just one is on top. A line is cut into strands wherever it goes under and nowhere else, and goes over just once between two cuts. A strand's curves meet at each junction in between.
-- *Only tested:* the shape of the curves, that a cut leaves a break wide enough to see, and writing every line as SVG. Tests read the paths back, and check the weave and each junction's join.
+- *Proved:* along any line, all the way round, each crossing is the opposite of the one before. Of two strands at a crossing, just one is on top. A line is cut into strands wherever it goes under and nowhere else. Each strand is unbroken, and goes over just once between two cuts.
+- *Only tested:* that a cut leaves a break in the chalk, the shape of the curves, and writing every line as SVG. Tests read the paths back, and check the weave and each junction's join.
 
 **Every starting knot can become one line. The cousin's score is a real solution, and can be beaten.**
-- *Proved:* no puzzle can exist without her strokes and a shorter list, each of which makes one line at its last stroke and no sooner. Her score is the count of those strokes. Copying them ties with her, and the shorter list wins.
-- *Checked at run time:* that proof rests on a check of each puzzle as it's dealt, made for a challenge or loaded, which is proved to refuse no sound one.
-- *Only tested:* her boasts, and the strokes that her slate shows. The shorter list isn't always the shortest.
+- *Proved:* in every puzzle, her way and the shorter way each make one line, at the last stroke and no sooner. Her score is the count of her strokes. Copying them ties with her, and the shorter way wins.
+- *Checked at run time:* that holds because each puzzle is checked when it's dealt, made for a challenge or loaded. The check is proved to refuse no sound puzzle.
+- *Only tested:* her boasts, and the strokes that her slate shows. The number in her "Grandmother can do it in three" is that of the shorter way, which isn't proved to be the shortest.
 
 **Her spare stroke has no fixed place, and she never calls it needless.**
 - *Proved:* before her last stroke, what she says of one depends only on the counts of lines before and after it.
@@ -49,28 +55,27 @@ The proofs cover calls that return, and none is about what a view draws. They ta
 - *Not hidden:* the counts can still be a clue. With One mirror, a stroke that she needs nearly always lowers the count, so her first "Trust me" is the spare one in about 19 deals of 20. In the other symmetries, it is in about half. And if you challenge her one stroke from the end, she takes two, so the spare one can only be her first.
 
 **Dealing a knot ends.**
-- *Proved:* a deal ends, within 20 sketches more than the tries that it's given. Its knot has the frame and symmetry that were asked for, has the mother and the calf on different lines, and looks different from the one that it's told to replace.
-- *Only tested:* that it ends with a puzzle, and that the page tells it the last starting knot. After 20 tries it falls back on a spare seed, which is tried in every frame and symmetry, as is how often a sketch succeeds.
+- *Proved:* a deal ends, after trying at most 40 knots. The one that it gives has the frame and symmetry that were asked for, has the mother and the calf on different lines, and looks different from the knot that it's told to replace.
+- *Only tested:* that one of those tries makes a puzzle, and that the knot to replace is the last starting knot. After 20 random tries it falls back on 20 fixed ones, which are tested in every frame and symmetry.
 
 **One line means one line, and your score is exact.**
-- *Proved:* a line that starts in the frame stays in it, follows the knot's joins, and closes. A knot counts as one line just when the mother's line takes in the calf's and every piece of the frame. Your score is the count at which you first made one line, you win just if it's lower than hers, and a stroke never changes the puzzle.
+- *Proved:* a line that starts in the frame stays in it, follows the knot's joins, and closes. A knot counts as one line exactly when the mother's line runs through all of it, including the calf's part. Your score is the count at which you first made one line, and you win exactly when it's lower than the cousin's. A stroke never changes the puzzle.
 - *Checked at run time:* that a line starts in the frame.
-- *Only tested:* counts above one, against a slow model and the drawing.
 
 **Following Grandmother makes one line, within the number of strokes that she said.**
-- *Proved:* whenever she answers, her stroke lands on the knot, and obeying her that many times makes one line. Make her stroke and ask again, and her number is lower by one. She has no advice just when the knot is one line, and she knows whether her stroke lowers the count.
-- *Checked at run time:* that proof rests on her playing the whole way out each time that she's asked.
+- *Proved:* whenever she answers, her stroke lands on the knot, and obeying her that many times makes one line. Make her stroke and ask again, and her number is lower by one. She declines only when the knot is one line, and she knows whether her stroke lowers the count.
+- *Checked at run time:* that holds because she plays her whole way through each time that she's asked.
 - *Only tested:* that she finds a way from every knot, and that none is shorter. The top of rules/advice.stet says why both hold. Tests compare her with a search of one and two strokes, and with the cousin's score. After 60 random strokes her number averages at most 10, and is highest in Roof ring with One mirror, at about 8.
 - *Also only tested:* her words, her pointer, and that a restored round gets the same advice. A script times her along the longest way, which has 49 strokes.
 
 **Asking changes no knot, score, export or ornament, and a helped round never passes for an unhelped one.**
-- *Proved:* asking leaves a round's puzzle, strokes and score alone, and makes it helped just if it has no score. Strokes and Start over don't change whether it's helped, and nor does turning it into its stored form and back. Help is carried from one step of the history to another just if they're of the same round.
-- *Only tested:* that the page does those things, which random sessions compare with a model. So are reloads and new tabs, the export, the shelf, the captions and the cousin's words.
+- *Proved:* asking leaves a round's puzzle, strokes and score alone. It makes the round helped if there's no score yet, and is otherwise free. Strokes and Start over don't change whether a round is helped, and nor does packing it for storage and unpacking it.
+- *Only tested:* that help stays with its own round through Undo and Redo, which random sessions compare with a model. Reloads, new tabs, the export, the shelf, the captions and the cousin's words are also only tested.
 
 **Challenging her never changes the drawing, its export or a kept ornament, and Undo brings back the earlier round as you left it.**
-- *Proved:* her go ends, and the puzzle that it gives starts from the very knot that she was given. She takes just one stroke more than the shorter list. She declines a knot just if it's one line.
-- *Only tested:* that she finds a way and a stroke to waste on every other knot, and that the shorter list is as short as Grandmother's way. rules/challenge.stet says why both hold. If she didn't find them, the page would report an error and leave the round alone.
-- *Also only tested:* that the page gives her the knot on the slate, and starts the round unhelped. So are the export, the shelf, Undo and Redo, reloads and new tabs. A script times her on the longest way, where she takes about 0.3 s.
+- *Proved:* her search ends, and the new puzzle starts from the very knot that she was given. She takes exactly one stroke more than the shorter way. She declines a knot only if it's one line.
+- *Only tested:* that she finds a way and a stroke to waste on every other knot, and that the shorter way is as short as Grandmother's. rules/challenge.stet says why both hold. If she didn't find them, the page would report an error and leave the round alone.
+- *Also only tested:* that the drawing, the export and the shelf stay the same, that Undo and Redo bring each round back, and that a challenge starts unhelped and outlasts a reload or a new tab. A script times her on the longest way, where she takes about 0.3 s.
 
 **Twins change together.**
 - *Proved:* a stroke rejoins its junction and that one's twins in a new way, and no others. After a list of strokes, each junction is as the strokes at it and its twins, in order, have left it.
@@ -79,10 +84,11 @@ The proofs cover calls that return, and none is about what a view draws. They ta
 **The export matches the slate.**
 - *Only tested:* the file is the slate's own SVG element, written out. Each of its elements and attributes is compared with the page's, in every frame and symmetry. A script compares their pixels on the built page, for five samples at three screen widths, on the slate and the shelf. The aiming marks, Grandmother's pointer, puffs, race and rounded corners aren't part of the drawing, and aren't exported.
 
-**What you keep stays as you kept it.**
-- *Proved:* adding an ornament to the shelf, or taking one off, leaves the others as they were and in order. When a shelf's entries are sorted out, each is either read or set aside, and none is dropped. The shelf has a spare copy, and its list has just the ornaments that are in either.
-- *Only tested:* the browser's storage, that a saved round comes back the same, and that each tab keeps its slate through a reload. A script kills the browser after Keep, and finds the ornament again by the spare copy. One that was rubbed out just before a crash may come back. Samples in site/src/rules/kept pin the shape of an ornament in each frame.
+**What you keep stays as you kept it.** The shelf is stored twice, with a spare copy in case of a crash.
+- *Proved:* adding an ornament to a copy, or taking one off, leaves its others as they were and in order. The shelf lists every ornament that's in either copy, and no others. When a damaged copy is read entry by entry, each entry is either read or set aside, and none is dropped.
+- *Only tested:* writing and reading the browser's storage, that an ornament or a round comes back the same, the order that the shelf shows, and that each tab keeps its slate through a reload. A script kills the browser after Keep, and finds the ornament again by the spare copy. Samples in site/src/rules/kept pin the shape of an ornament in each frame.
 - *Also only tested:* an entry that can't be read is counted above the shelf, and stays stored. An ornament whose puzzle no longer checks is drawn and can be exported, but not reshaped. If the whole shelf can't be read, the page says so, and Keep starts a new one. A current round that doesn't check is replaced, as the limits say.
+- *Not covered:* an ornament that was rubbed out just before a crash may come back. One can be lost if two tabs keep at the same instant, or if it's kept the instant that the page opens after a crash, and the browser soon crashes again.
 
 **Nothing that goes wrong with the sound changes the knot, the score or what's saved.**
 - *Checked by the compiler:* only web_audio.stet can reach the browser's sound.
