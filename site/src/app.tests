@@ -47,7 +47,7 @@ test "a swipe shows what it will do to each twin, and Escape calls it off" {
   expect tally(tab) == "7 0 4"
 }
 
-test "an interrupted touch is no stroke, and a second finger doesn't steer the bow" {
+test "an interrupted touch is no stroke, and nor is a swipe that a second finger joins" {
   tab = open_tab("/")
   slate = css("#bowing")
   tab.finger_down(slate, 320.0, 220.0)
@@ -57,12 +57,13 @@ test "an interrupted touch is no stroke, and a second finger doesn't steer the b
 
   tab.finger_down(slate, 320.0, 220.0)
   tab.finger_move(slate, 370.0, 220.0)
+  expect tab.count(css(".bow")) == 1
   tab.finger_down(slate, 400.0, 300.0, finger: 2)
   tab.finger_move(slate, 440.0, 300.0, finger: 2)
   tab.finger_up(finger: 2)
-  expect tally(tab) == "7 0 4" and tab.count(css(".bow")) == 1
+  expect tally(tab) == "7 0 4" and tab.count(css(".bow")) == 0
   tab.finger_up()
-  expect tally(tab) == "3 1 4"
+  expect tally(tab) == "7 0 4"
 }
 
 test "a tap and a button, or the keys, make the same stroke as a swipe" {
