@@ -3,6 +3,7 @@
 A knot puzzle in chalk. The mother camel's line is ochre, her calf's is white, and stray loops lie between. Bow them into one unbroken line, in fewer strokes than your cousin took, and the calf nurses.
 
 - **Swipe across or down** through a crossing to open a gap that way. Swipe along a gap to cross the lines again. Its symmetrical twins change too, and it all counts as one stroke. You can also tap a crossing and press a button, or use the arrow keys with A and D. Where a layout's letters aren't Latin, those are the keys in the places of A and D.
+- **Two fingers** zoom and move the page, on the slate as elsewhere. From when a second finger lands until all have lifted, no stroke is made and your chosen junction doesn't change, even if a swipe had begun. A press is also called off if the page is scrolled or resized under it. One finger swipes and taps at any zoom.
 - **Show me** has your cousin go through her solution on her own slate, which dims all but the stroke that she's showing. That has a bold ring, and its twins have dashed ones. She wastes one stroke, and it's for you to work out which.
 - **Ask Grandmother,** or press G on the slate (by letter or place, like A and D), and she points out one stroke and says how many are to go, including that one. She starts from the knot as it stands, and takes a shortest way to one line. You make the stroke yourself, and she leaves at the next change to the slate. Asking changes no knot or count, and isn't a step for Undo.
 - **Help is remembered.** Asking while the round has no score makes it helped, and Undo, Redo, Start over, a reload and a new tab don't clear that. The score counts as usual, but your cousin puts a win down to Grandmother, and so does an ornament's caption. A new deal starts unhelped, and Reshape brings an ornament back as it was kept.
@@ -93,6 +94,9 @@ The proofs are about the game's rules, and these gaps apply to them all:
 **Nothing that goes wrong with the sound changes the knot, the score or what's saved.**
 - *Checked by the compiler:* only web_audio.stet can reach the browser's sound.
 - *Only tested:* that it catches whatever is thrown. A script breaks each part of the sound that the page uses, at the first note, a later one, the lullaby and Mute. Play goes on in silence, and the next stroke tries the sound again.
+
+**Zooming or moving the page never changes your knot or your count.**
+- *Only tested:* with random moves of up to three fingers, and by scrolling and resizing under a held mouse button. A script pinches the built page. All of that touch is emulated.
 
 Gestures, keys, the focus, Undo and the camels' mood are tested. So are the toolbar's place and Grandmother's, on a phone and a laptop. Nothing moves to make room for her, though a slate that's partly off the screen scrolls into view as it takes the focus. Scripts press the keys of other layouts, and measure the cousin's rings in pictures of her slate. The fiddle is only tested to play without an error, and nobody has listened to it.
 

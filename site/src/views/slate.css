@@ -5,7 +5,7 @@
   position: absolute;
   inset: 0;
   cursor: crosshair;
-  touch-action: none;
+  touch-action: pinch-zoom;
   will-change: transform;
 }
 

@@ -30,11 +30,24 @@ pub const slate_keys: List<Command<SlateKey>> = [
 // Every frame has this junction, just above its middle.
 const first_choice = Point { x: 0, y: -1 }
 
-type Grip { pointer: Int, swipe: Swipe }
+// `corner` is where the slate's far corner was in the window at the press.
+type Grip { pointer: Int, corner: Vector, swipe: Swipe }
+
+// If the page is scrolled or resized under a pointer, that isn't a swipe.
+fn Grip.has_slipped(self, event: PointerEvent) -> Bool {
+  (corner_of(event) - @corner).length() > 1.0
+}
+
+fn corner_of(event: PointerEvent) -> Vector {
+  Vector { x: event.client_x - event.x + event.width, y: event.client_y - event.y + event.height }
+}
 
 fn spot_of(event: PointerEvent) -> Vector {
   Vector { x: event.x, y: event.y } * (slate_size / event.width)
 }
+
+// Only a finger that lands while no other is on the screen is primary.
+fn is_extra_finger(event: Event?) -> Bool { event?.as<browser.PointerEvent>()?.is_primary == false }
 
 // A key that types another script stands for the English letter in its place. Stet's shortcuts do
 // this only while Ctrl is held.
@@ -55,9 +68,10 @@ pub view Slate() {
   live is_aiming = @grip is not none or @hovered is not none or @chosen is not none
 
   fn press(event: PointerEvent) {
-    is_second_finger = @grip is some(held) and held.pointer != event.id
-    if event.button != 0 or is_second_finger { return }
-    @grip = Grip { pointer: event.id, swipe: Swipe { from: spot_of(event), to: spot_of(event) } }
+    is_taken = @grip is some(held) and held.pointer != event.id
+    if event.button != 0 or is_taken or is_extra_finger(browser.event_of(event.handle)) { return }
+    swipe = Swipe { from: spot_of(event), to: spot_of(event) }
+    @grip = Grip { pointer: event.id, corner: corner_of(event), swipe }
   }
 
   fn move(event: PointerEvent) {
@@ -71,6 +85,7 @@ pub view Slate() {
   fn release(event: PointerEvent) {
     if @grip?.pointer != event.id { return }
     held = @grip.take() else return
+    if held.has_slipped(event) { return }
     swipe = Swipe { ..held.swipe, to: spot_of(event) }
     @hovered = none
     @chosen = if swipe.is_tap() { junction_under(game.knot.frame, swipe.to) } else { none }
@@ -124,7 +139,12 @@ pub view Slate() {
     }
   }
 
-  <div class="wood" on.keydown={press_key(event)}>
+  // Two fingers zoom or move the page, wherever the second one lands.
+  fn watch_for_fingers() {
+    document.on_pointerdown(event => if is_extra_finger(event) { @grip = none })
+  }
+
+  <div class="wood" on.keydown={press_key(event)} on.mount={watch_for_fingers()}>
     <div
       id="slate"
       class="stone face"

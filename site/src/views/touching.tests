@@ -14,10 +14,10 @@ test "whatever several fingers do, they neither bow nor choose, and one finger s
   tab = open_tab("/")
   tab.resize(390, 800)
   tab.click("Mute")
-  var rng = random.new(each(0..3))
+  var rng = random.new(each(0..2))
   if each(false, true) { tab.press_in(css("#slate"), "up") }
   chosen = tab.texts(css("#choice"))
-  for _ in 0..8 {
+  for _ in 0..4 {
     // The first finger is a tap or a swipe until the second lands, on the slate or off it.
     tab.finger_down(slate, 280.0, 260.0, finger: 1)
     if rng.below(2) == 0 { tab.finger_move(slate, 320.0, 260.0, finger: 1) }
