@@ -1,5 +1,5 @@
 import random
-import test_tabs { BrowserTab, css, open_tab }
+import test_tabs { BrowserTab, css, open_blank_tab, open_tab }
 import ../playing { tally }
 import ../rules/frame { Frame }
 import ../rules/symmetry { Symmetry }
@@ -68,4 +68,32 @@ test "the slate hears the keys through Undo and Redo of every kind of change" {
       expect hears_keys(tab) and (part != face or tab.is_focused(face))
     }
   }
+}
+
+// Taps the crossing, and scrolls the slate to the window's top.
+fn choose_and_scroll(tab: BrowserTab) {
+  tab.finger_down(css("#bowing"), 300.0, 260.0)
+  tab.finger_up()
+  tab.scroll_by(face, 0.0, tab.bounding_box(face).y.floor())
+}
+
+fn is_all_in_view(tab: BrowserTab, width: Int, height: Int) -> Bool {
+  boxes = [face, "Bow across", "Bow down"].map(part => tab.bounding_box(part))
+  boxes.all(box => 0.0 <= box.x and box.x + box.width <= F64(width))
+    and boxes.all(box => 0.0 <= box.y and box.y + box.height <= F64(height))
+    and not tab.overflows_horizontally(css("html, .ledge"))
+}
+
+test "the slate and its Bow buttons fit a phone that's held sideways" {
+  set_time_limit(120s)
+  (width, height) = each((800, 360), (844, 390), (667, 375), (568, 320), (1024, 600))
+  tab = open_blank_tab()
+  tab.add_touch_screen()
+  tab.resize(width, height)
+  tab.visit("/")
+  choose_and_scroll(tab)
+  expect is_all_in_view(tab, width, height)
+  expect tab.bounding_box(face).height >= F64(height) * 2.0 / 3.0
+  tab.click("Bow across")
+  expect tally(tab) == "11 1 4"
 }
