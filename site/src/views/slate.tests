@@ -97,3 +97,28 @@ test "the slate and its Bow buttons fit a phone that's held sideways" {
   tab.click("Bow across")
   expect tally(tab) == "11 1 4"
 }
+
+// The widths are on each side of every change of layout.
+test "in any window at least 320 high, the slate and its Bow buttons can be in view at once" {
+  set_time_limit(120s)
+  tab = open_blank_tab()
+  if each(false, true) { tab.add_touch_screen() }
+  tab.visit("/")
+  tab.press_in(face, "up")
+  for width in [280, 480, 704, 705, 1088, 1089, 2000] {
+    for height in [320, 440, 560, 680] {
+      tab.resize(width, height)
+      (slate, button) = (tab.bounding_box(face), tab.bounding_box("Bow down"))
+      expect button.y + button.height - slate.y <= F64(height)
+      expect slate.height >= F64(min(width, height)) / 2.0
+      expect not tab.overflows_horizontally(css("html, .ledge"))
+    }
+  }
+}
+
+test "the slate keeps its size on an upright phone and a laptop" {
+  tab = open_tab("/")
+  (width, height, size) = each((390, 800, 362.0), (1280, 900, 574.0))
+  tab.resize(width, height)
+  expect tab.bounding_box(face).width.round() == size
+}
