@@ -98,7 +98,7 @@ The proofs are about the game's rules, and these gaps apply to them all:
 **Zooming or moving the page never changes your knot or your count.**
 - *Only tested:* with random moves of up to three fingers, and by scrolling and resizing under a held mouse button. A script pinches the built page. All of that touch is emulated.
 
-Gestures, keys, the focus, Undo and the camels' mood are tested. So are the toolbar's place and Grandmother's, on a phone and a laptop. Nothing moves to make room for her, though a slate that's partly off the screen scrolls into view as it takes the focus. Scripts press the keys of other layouts, and measure the cousin's rings in pictures of her slate. The fiddle is only tested to play without an error, and nobody has listened to it.
+Gestures, keys, the focus, Undo and the camels' mood are tested. So are the toolbar's place and Grandmother's, on a phone and a laptop. In any window that's at least 320 high, the whole slate and its Bow buttons fit on the screen at once, with no sideways scroll, which is tested at widths from 280 to 2,000. Nothing moves to make room for her, though a slate that's partly off the screen scrolls into view as it takes the focus. Scripts press the keys of other layouts, and measure the cousin's rings in pictures of her slate. The fiddle is only tested to play without an error, and nobody has listened to it.
 
 ## The code
 

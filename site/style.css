@@ -8,6 +8,7 @@
   --font-heading: var(--font-sans);
   --font-size: 16px;
   --radius: 10px;
+  --ledge-height: 3.25rem;
   --ink: #38251a;
   --soft-ink: #664a35;
   --felt: #fcf5e4;
@@ -67,7 +68,7 @@ button:not(.plain, .primary, :disabled):hover { background: #fffdf7 }
   gap: 0.5rem;
   align-items: center;
   justify-content: center;
-  min-height: 3.25rem;
+  min-height: var(--ledge-height);
   color: #fff3da;
 }
 

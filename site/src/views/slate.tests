@@ -77,10 +77,11 @@ fn choose_and_scroll(tab: BrowserTab) {
   tab.scroll_by(face, 0.0, tab.bounding_box(face).y.floor())
 }
 
+// The browser scrolls by whole pixels, and the slate's top may be between two.
 fn is_all_in_view(tab: BrowserTab, width: Int, height: Int) -> Bool {
   boxes = [face, "Bow across", "Bow down"].map(part => tab.bounding_box(part))
   boxes.all(box => 0.0 <= box.x and box.x + box.width <= F64(width))
-    and boxes.all(box => 0.0 <= box.y and box.y + box.height <= F64(height))
+    and boxes.all(box => 0.0 <= box.y.round() and box.y + box.height <= F64(height))
     and not tab.overflows_horizontally(css("html, .ledge"))
 }
 
@@ -96,6 +97,9 @@ test "the slate and its Bow buttons fit a phone that's held sideways" {
   expect tab.bounding_box(face).height >= F64(height) * 2.0 / 3.0
   tab.click("Bow across")
   expect tally(tab) == "11 1 4"
+  tab.scroll_by(face, 0.0, 200.0)
+  tab.click("Ask Grandmother")
+  expect is_all_in_view(tab, width, height)
 }
 
 // The widths are on each side of every change of layout.
