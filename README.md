@@ -6,9 +6,10 @@ A knot puzzle in chalk. The mother camel's line is ochre, her calf's is white, a
 - **Two fingers** zoom and move the page, on the slate as elsewhere. From when a second finger lands until all have lifted, no stroke is made and your chosen junction doesn't change, even if a swipe had begun. A press is also called off if the page is scrolled or resized under it. One finger swipes and taps at any zoom.
 - **Show me** has your cousin go through her solution on her own slate, which dims all but the stroke that she's showing. That has a bold ring, and its twins have dashed ones. She wastes one stroke, and it's for you to work out which.
 - **Ask Grandmother,** or press G on the slate (by letter or place, like A and D), and she points out one stroke and says how many are to go, including that one. She starts from the knot as it stands, and takes a shortest way to one line. You make the stroke yourself, and she leaves at the next change to the slate. Asking changes no knot or count, and isn't a step for Undo.
+- **Her pointing stays in its round.** When another round comes onto the slate, by any button or key, a junction that she chose is no longer chosen, even if you've bowed it since. One that you chose yourself stays, unless the frame changes, or she was pointing at it as you chose it.
 - **Help is remembered.** Asking while the round has no score makes it helped, and Undo, Redo, Start over, a reload and a new tab don't clear that. The score counts as usual, but your cousin puts a win down to Grandmother, and so does an ornament's caption. A new deal starts unhelped, and Reshape brings an ornament back as it was kept.
 - **Choose** among five frames and four symmetries. Each choice deals a new knot.
-- **Challenge her** begins a new, unhelped round on the knot as it stands, and is one step for Undo. Your cousin stops any showing and has her go, in one stroke more than the shortest way. Start over then goes back to your knot, and the slate takes the focus. Your chosen junction stays, unless Grandmother pointed it out. The button is disabled while the round has no strokes, and also while the knot is one line, since she couldn't be beaten on that. Any other knot will do, even one where the camels already share a line.
+- **Challenge her** begins a new, unhelped round on the knot as it stands, and is one step for Undo. Your cousin stops any showing and has her go, in one stroke more than the shortest way. Start over then goes back to your knot, and the slate takes the focus. The button is disabled while the round has no strokes, and also while the knot is one line, since she couldn't be beaten on that. Any other knot will do, even one where the camels already share a line.
 - **Undo** takes back a stroke and its place in the count, or brings back the last knot. Your score is the count when you first made one line, and reshaping after that is free. If the slate has the focus, it keeps it through Ctrl+Z and Ctrl+Shift+Z.
 - **Keep** puts a design on your shelf, and **Export SVG** saves it as a file. **Reshape** puts it back on the slate, and moves the focus there. The shelf and the current knot are stored in your browser. Tabs share the shelf, but each has its own slate, and a new tab starts from the one that was changed last.
 
@@ -22,6 +23,7 @@ It's written in Stet, whose pages are experimental. It has only been tried in Ch
 ## Limits
 
 - **Keep is how a design is made to last.** Undo's history ends at a reload, and with it any knot that a new one replaced. Closing a tab loses its slate if another tab was used since, and a crash can take the last minute's strokes.
+- **Undo goes back 1,000 steps.**
 - **After a failed save, Keep may need a reload.** That happens if another tab then changes the shelf. The page says that saving failed, and the reload drops the ornaments that weren't saved.
 - **Help belongs to a round, and not to its puzzle.** An ornament that was kept before you asked, or a tab that was already open, has an unhelped round of its own. Start over stays in the same round, so asking after it also marks a win that Undo brings back.
 - **Help is stored with the strokes, and can be lost with them,** by a crash or a failed save. A tab that still runs the page from before Grandmother drops it from whatever that tab saves.
@@ -67,7 +69,7 @@ The proofs are about the game's rules, and these gaps apply to them all:
 - *Proved:* whenever she answers, her stroke lands on the knot, and obeying her that many times makes one line. Make her stroke and ask again, and her number is lower by one. She declines only when the knot is one line, and she knows whether her stroke lowers the count.
 - *Checked at run time:* that holds because she plays her whole way through each time that she's asked.
 - *Only tested:* that she finds a way from every knot, and that none is shorter. The top of rules/advice.stet says why both hold. Tests compare her with a search of one and two strokes, and with the cousin's score. After 60 random strokes her number averages at most 10, and is highest in Roof ring with One mirror, at about 8.
-- *Also only tested:* her words, her pointer, and that a restored round gets the same advice. A script times her along the longest way, which has 49 strokes.
+- *Also only tested:* her words, her pointer, that her choice never carries over into another round, and that a restored round gets the same advice. A script times her along the longest way, which has 49 strokes.
 
 **Asking changes no knot, score, export or ornament, and a helped round never passes for an unhelped one.**
 - *Proved:* asking leaves a round's puzzle, strokes and score alone. It makes the round helped if there's no score yet, and is otherwise free. Strokes and Start over don't change whether a round is helped, and nor does packing it for storage and unpacking it.

@@ -162,6 +162,9 @@ test "she stops showing even when her strokes come out the same as in the round 
   for button in ["Mute", "Amulet"] { tab.click(button) }
   _ = ask(tab)
   obey(tab)
+
+  // The junction has to be your own choice to stay chosen.
+  for key in ["right", "left"] { tab.press(key) }
   loop {
     before = round_in(tab).cousin_strokes
     for button in ["Show me", "Challenge her"] { tab.click(button) }

@@ -48,6 +48,9 @@ pub var given_advice: Advice? = none
 // The views can't tell a challenge by the round, since the cousin's strokes may come out the same.
 pub var challenges_made = 0
 
+// This goes up whenever another round comes onto the slate, even one that has been there before.
+pub var rounds_shown = 0
+
 pub live knot = @round.knot()
 pub live line_count = Herd.of(@knot).line_count()
 pub live can_challenge = not @round.strokes.is_empty() and @line_count > 1
@@ -89,6 +92,7 @@ pub fn start_over() {
 
 pub fn put_on_slate(other: Round) {
   @history.change(edit @attempt, it => it.swap_for(other))
+  @rounds_shown += 1
   changed()
 }
 
@@ -104,6 +108,7 @@ pub fn redo() {
 
 fn came_from(left: Attempt) {
   @attempt.carry_help(left)
+  if @attempt.number != left.number { @rounds_shown += 1 }
   changed()
 }
 

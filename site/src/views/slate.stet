@@ -6,7 +6,7 @@ import ../drawing/aim { Swipe, junction_under, neighbor }
 import ../drawing/layout { slate_size }
 import ../drawing/vector { Vector }
 import ../game
-import ../rules/knot { Direction, Knot, Stroke }
+import ../rules/knot { Direction, Stroke }
 import ../rules/lattice { Point }
 import ./chalk_drawing { ChalkDrawing, own_drawing }
 import ./effects { Puffs, Race }
@@ -61,11 +61,17 @@ pub view Slate() {
   var grip: Grip? = none
   var hovered: Point? = none
   var chosen: Point? = none
-  var pointed_out: (Knot, Point)? = none
+  var is_her_choice = false
   var listener = shortcuts.Listener()
 
   live aimed = @grip?.swipe.stroke(game.knot.frame)
   live is_aiming = @grip is not none or @hovered is not none or @chosen is not none
+
+  // While Grandmother points at a junction, it's her choice however it's chosen.
+  fn choose(at: Point?) {
+    @chosen = at
+    @is_her_choice = at == game.given_advice?.stroke.at
+  }
 
   fn press(event: PointerEvent) {
     is_taken = @grip is some(held) and held.pointer != event.id
@@ -88,7 +94,7 @@ pub view Slate() {
     if held.has_slipped(event) { return }
     swipe = Swipe { ..held.swipe, to: spot_of(event) }
     @hovered = none
-    @chosen = if swipe.is_tap() { junction_under(game.knot.frame, swipe.to) } else { none }
+    choose(if swipe.is_tap() { junction_under(game.knot.frame, swipe.to) } else { none })
     if swipe.stroke(game.knot.frame) is some(stroke) { game.bow(stroke) }
   }
 
@@ -99,8 +105,7 @@ pub view Slate() {
   fn ask() {
     game.ask_grandmother()
     advice = game.given_advice else return
-    @chosen = advice.stroke.at
-    @pointed_out = (game.knot, advice.stroke.at)
+    choose(advice.stroke.at)
     Window.focus("slate")
   }
 
@@ -108,7 +113,7 @@ pub view Slate() {
     command = @listener.press(in_latin(event), slate_keys) else return
     match command {
       :move(dx, dy) => {
-        @chosen = @chosen.map(at => neighbor(game.knot.frame, at, dx, dy)) else first_choice
+        choose(@chosen.map(at => neighbor(game.knot.frame, at, dx, dy)) else first_choice)
       }
       :bow(direction) => if not event.repeat { bow_chosen(direction) }
       :ask => if not event.repeat { ask() }
@@ -124,11 +129,11 @@ pub view Slate() {
     (@grip, @hovered, @chosen) = (none, none, none)
   }
 
-  // A challenge is unhelped, so the rings can't stay where Grandmother put them on this knot.
+  // Another round may be unhelped, so the rings can't stay where Grandmother put them.
   task drop_her_choice {
-    restart on game.challenges_made
+    restart on game.rounds_shown
 
-    if @chosen is some(at) and @pointed_out == (game.knot, at) { @chosen = none }
+    if @is_her_choice { @chosen = none }
   }
 
   // A button that's let go in another window is never reported.
