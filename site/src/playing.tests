@@ -47,6 +47,9 @@ pub fn tally(tab: BrowserTab) -> Text { tab.texts(css(".tally dd")).join(" ") }
 pub fn speech(tab: BrowserTab) -> Text { tab.texts(css("#speech")).join("") }
 pub fn captions(tab: BrowserTab) -> List<Text> { tab.texts(css(".shelf p")) }
 
+// A shelf as the first version of the page stored it.
+pub fn shelf_of(entries: [Text]) -> Text { `{"newest_first":[` + entries.join(",") + "]}" }
+
 pub fn round_in(tab: BrowserTab) -> SavedRound {
   json.decode<SavedRound>(tab.stored(:session, "tab-round") else panic("a tab saves its round"))
 }

@@ -1,6 +1,6 @@
 import json
 import test_tabs { css, in_row, open_tab }
-import ../playing { paths, swipe, swipe_all, tally, winning_strokes }
+import ../playing { paths, shelf_of, swipe, swipe_all, tally, winning_strokes }
 import ../rules/samples { kept_ornaments }
 
 with test_tabs
@@ -61,8 +61,6 @@ test "with the storage full, play goes on and Keep can be tried again" {
   tab.reload()
   expect tab.texts(css(".shelf h3")) == [amulet]
 }
-
-fn shelf_of(entries: [Text]) -> Text { `{"newest_first":[` + entries.join(",") + "]}" }
 
 test "a shelf that the first version stored is all there, and knows its own ornaments" {
   tab = open_tab("/")
