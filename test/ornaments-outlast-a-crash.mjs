@@ -30,6 +30,26 @@ async function openPage() {
   return tab
 }
 
+// Presses the buttons the instant that they appear, before the page has read what a crash took.
+async function openAndPress(labels) {
+  const tab = await chromium.openTab()
+  const source = `new MutationObserver(async (_, observer) => {
+    if (!document.querySelector(".toolbar")) return
+    observer.disconnect()
+    for (const label of ${JSON.stringify(labels)}) await (${press})(label)
+  }).observe(document, { childList: true, subtree: true })`
+  await tab.send("Page.addScriptToEvaluateOnNewDocument", { source })
+  await tab.visit(`${address}/index.html`)
+  return tab
+}
+
+// Chromium holds what's put in localStorage for at least five seconds before it writes it.
+async function crashSoon() {
+  await sleep(3500)
+  await chromium.crash()
+  chromium = startChromium(profile)
+}
+
 setTimeout(() => assert.fail("Chromium took too long."), 300_000).unref()
 const address = await serveSite()
 const profile = await mkdtemp(join(tmpdir(), "camels-"))
@@ -43,14 +63,21 @@ try {
     await tab.run(press, "Keep")
     kept.unshift(`${frame}, quarter turn`)
     assert.deepEqual(await tab.run(titlesOnShelf, kept.length), kept)
-
-    // Chromium holds what's put in localStorage for at least five seconds before it writes it.
-    await sleep(3500)
-    await chromium.crash()
-    chromium = startChromium(profile)
+    await crashSoon()
     tab = await openPage()
     assert.deepEqual(await tab.run(titlesOnShelf, kept.length), kept)
   }
+
+  for (const button of ["Roof ring", "Keep"]) await tab.run(press, button)
+  kept.unshift("Roof ring, quarter turn")
+  assert.deepEqual(await tab.run(titlesOnShelf, kept.length), kept)
+  await crashSoon()
+  tab = await openAndPress(["Four winds", "Keep"])
+  kept.unshift("Four winds, quarter turn")
+  await tab.run(titlesOnShelf, kept.length)
+  await crashSoon()
+  tab = await openPage()
+  assert.deepEqual(await tab.run(titlesOnShelf, kept.length), kept)
 } finally {
   await chromium.stop()
   await rm(profile, { recursive: true, force: true, maxRetries: 5 })

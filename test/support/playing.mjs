@@ -15,7 +15,7 @@ export async function withTab(use) {
   try {
     const tab = await chromium.openTab()
     await resize(tab, 1280, 800)
-    await use(tab)
+    await use(tab, chromium)
   } finally {
     await chromium.stop()
     await rm(profile, { recursive: true, force: true, maxRetries: 5 })
