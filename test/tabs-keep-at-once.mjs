@@ -18,12 +18,14 @@ function shelf() {
 
 // A timer would be too late.
 function pressAt(time, selector, label) {
-  const button = [...document.querySelectorAll(selector)].find(it => it.textContent.trim() === label)
+  const button = [...document.querySelectorAll(selector)].find(it => it.textContent.trim().startsWith(label))
   while (Date.now() < time);
   button.click()
 }
 
 const keep = ["button", "Keep"]
+const putBack = [".toast button", "Put it back"]
+const rubOut = place => [`.shelf li:nth-child(${place + 1}) [aria-label="Rub out"]`, ""]
 
 for (const gap of [0, 5, 20]) {
   await withTab(async (first, chromium) => {
@@ -70,5 +72,17 @@ for (const gap of [0, 5, 20]) {
 
     for (const tab of tabs) await load(tab)
     assert.equal((await settle([], kept)).length, 12)
+
+    // Nor does any other pair of changes undo one another.
+    const fresh = [await deal(tabs[1])]
+    await pressTogether([rubOut(3), keep])
+    const withFourth = [...fresh, ...kept]
+    await settle(fresh, kept.toSpliced(3, 1))
+    await pressTogether([putBack, rubOut(7)])
+    kept = await settle([], withFourth.toSpliced(8, 1))
+    await pressTogether([rubOut(0), rubOut(5)])
+    kept = await settle([], kept.toSpliced(5, 1).slice(1))
+    for (const tab of tabs) await load(tab)
+    await settle([], kept)
   })
 }

@@ -1,6 +1,6 @@
 // What the player has made should outlast whatever happens to the page, in whichever tab.
 import random
-import test_tabs { BrowserTab, css, open_tab, wait }
+import test_tabs { BrowserTab, TabStorageArea, css, in_row, open_tab, wait }
 import ./playing { paths, tally }
 import ./views/chalk_drawing { first_shelf_drawing }
 
@@ -87,5 +87,33 @@ test "every tab's shelf has just what was kept and not rubbed out, in order, eve
     // This lets the toasts go.
     wait(11s)
     for other in tabs { expect shelf(other) == expected }
+  }
+}
+
+const copies: List<(TabStorageArea, Text)> = [(:local, "ornaments"), (:unsent, "spare-ornaments")]
+
+// The browser has no lock on its stored texts. So another tab's save at the same instant, a crash,
+// or the mending after one can each put an older text in place of a newer.
+test "the shelf stays as you left it, whichever older texts take the place of its copies" {
+  set_time_limit(120s)
+  var rng = random.new(each(0..3))
+  tabs = [open_tab("/"), open_tab("/")]
+  var expected = List<Text>()
+  var versions: List<List<Text?>> = [copies.map(((area, key)) => tabs[0].stored(area, key))]
+  for (which, frame) in [(0, "Amulet"), (1, "Corral"), (0, "Four winds")] {
+    tab = tabs[which]
+    for symmetry in ["Half turn", "Two mirrors", "Quarter turn"] {
+      if expected.size > 1 and rng.below(2) == 0 {
+        tab.press_in(in_row(expected.remove(rng.below(expected.size)), "Rub out"), "enter")
+      } else {
+        for button in [frame, symmetry, "Keep"] { tab.press_in(button, "enter") }
+        expected.insert(0, "{frame}, {symmetry.lower_ascii()}")
+      }
+
+      versions.push(copies.map(((area, key)) => tab.stored(area, key)))
+      for i, (area, key) in copies { tab.store(area, key, versions[rng.below(versions.size)][i]) }
+      if rng.below(3) == 0 { tab.reload() }
+      for other in tabs { expect other.texts(css(".shelf h3")) == expected }
+    }
   }
 }
