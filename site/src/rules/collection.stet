@@ -1,18 +1,23 @@
-// The shelf as it's stored.
+// A copy of the whole shelf, which is all that earlier versions of the page know of.
 import json { Json, RawJson }
 import ./saved { SavedRound }
 
 // `unreadable` has the entries that are damaged, or that a later version of the page wrote.
-pub data Collection { newest_first: List<SavedRound> = [], unreadable: List<RawJson> = [] }
+// `follows_records` is dropped whenever an earlier version saves, since it doesn't know that field.
+pub data Collection {
+  newest_first: List<SavedRound> = [],
+  unreadable: List<RawJson> = [],
+  follows_records: Bool = false,
+}
 Collection is Json { is_saved = true }
 
 // The same, before its entries have been read.
-data Entries is Json { newest_first: List<RawJson> = [], unreadable: List<RawJson> = [] }
+data Entries is Json { newest_first: List<RawJson> = [], unreadable: List<RawJson> = [], follows_records: Bool = false }
 
 pub fn read_collection(text: Str) -> Collection? {
   if json.try_decode<Collection>(text) is some(whole) and whole.is_tidy() { return whole }
   entries = try json.try_decode<Entries>(text)
-  sort_out(entries.newest_first + entries.unreadable)
+  Collection { ..sort_out(entries.newest_first + entries.unreadable), follows_records: entries.follows_records }
 }
 
 fn Collection.is_tidy(self) -> Bool {
@@ -62,7 +67,13 @@ pub spec fn Collection.differs_only_in(self, ornament: SavedRound, before: Colle
       == before.newest_first.filter(other => other != ornament)
 }
 
-// What the shelf shows. The spare copy lacks only the oldest ornaments, so its own come first.
+// An earlier page knows nothing of the records, so it may have kept a rubbed-out ornament afresh.
+pub fn Collection.without(self, rubbed_out: Set<SavedRound>) -> Collection {
+  if not @follows_records { return self }
+  Collection { ..self, newest_first: @newest_first.filter(other => not rubbed_out.has(other)) }
+}
+
+// What an earlier page shows. Its spare copy lacks only the oldest ornaments, so its own come first.
 pub fn ornaments_in(spare: Collection, stored: Collection) -> List<SavedRound> {
   claim every ornament: SavedRound {
     result.has(ornament) == (spare.newest_first.has(ornament) or stored.newest_first.has(ornament))
