@@ -1,23 +1,19 @@
-// A copy of the whole shelf, which is all that earlier versions of the page know of.
+// The shelf as one text, which is all that earlier versions of the page know of.
 import json { Json, RawJson }
 import ./saved { SavedRound }
 
 // `unreadable` has the entries that are damaged, or that a later version of the page wrote.
-// `follows_records` is dropped whenever an earlier version saves, since it doesn't know that field.
-pub data Collection {
-  newest_first: List<SavedRound> = [],
-  unreadable: List<RawJson> = [],
-  follows_records: Bool = false,
-}
+// Don't add a field, since a tab that runs an earlier version won't save over one.
+pub data Collection { newest_first: List<SavedRound> = [], unreadable: List<RawJson> = [] }
 Collection is Json { is_saved = true }
 
 // The same, before its entries have been read.
-data Entries is Json { newest_first: List<RawJson> = [], unreadable: List<RawJson> = [], follows_records: Bool = false }
+data Entries is Json { newest_first: List<RawJson> = [], unreadable: List<RawJson> = [] }
 
 pub fn read_collection(text: Str) -> Collection? {
   if json.try_decode<Collection>(text) is some(whole) and whole.is_tidy() { return whole }
   entries = try json.try_decode<Entries>(text)
-  Collection { ..sort_out(entries.newest_first + entries.unreadable), follows_records: entries.follows_records }
+  sort_out(entries.newest_first + entries.unreadable)
 }
 
 fn Collection.is_tidy(self) -> Bool {
@@ -36,7 +32,9 @@ fn sort_out(entries: [RawJson]) -> Collection {
   var collection = Collection {}
   for entry in entries {
     match json.try_decode<SavedRound>(entry.text()) {
-      some(ornament) => collection.insert(ornament, position: collection.newest_first.size)
+      some(ornament) => if not collection.newest_first.has(ornament) {
+        collection.newest_first.push(ornament)
+      }
       none => collection.unreadable.push(entry)
     }
   }
@@ -44,41 +42,12 @@ fn sort_out(entries: [RawJson]) -> Collection {
   collection
 }
 
-// An ornament that's there already stays where it is.
-pub fn Collection.insert(edit self, ornament: SavedRound, position: Size) {
-  claim @newest_first.has(ornament)
-  claim if (old @newest_first).has(ornament) { identical(self, old self) }
-  claim @differs_only_in(ornament, old self)
-
-  if @newest_first.has(ornament) { return }
-  @newest_first.insert(min(position, @newest_first.size), ornament)
-}
-
-pub fn Collection.remove(edit self, ornament: SavedRound) {
-  claim not @newest_first.has(ornament)
-  claim @differs_only_in(ornament, old self)
-
-  @newest_first.retain(other => other != ornament)
-}
-
-pub spec fn Collection.differs_only_in(self, ornament: SavedRound, before: Collection) -> Bool {
-  @unreadable == before.unreadable
-    and @newest_first.filter(other => other != ornament)
-      == before.newest_first.filter(other => other != ornament)
-}
-
-// An earlier page knows nothing of the records, so it may have kept a rubbed-out ornament afresh.
-pub fn Collection.without(self, rubbed_out: Set<SavedRound>) -> Collection {
-  if not @follows_records { return self }
-  Collection { ..self, newest_first: @newest_first.filter(other => not rubbed_out.has(other)) }
-}
-
-// What an earlier page shows. Its spare copy lacks only the oldest ornaments, so its own come first.
-pub fn ornaments_in(spare: Collection, stored: Collection) -> List<SavedRound> {
+// The order that earlier versions show. The spare copy has the newest ornaments.
+pub fn ornaments_in(spare: [SavedRound], stored: [SavedRound]) -> List<SavedRound> {
   claim every ornament: SavedRound {
-    result.has(ornament) == (spare.newest_first.has(ornament) or stored.newest_first.has(ornament))
+    result.has(ornament) == (spare.has(ornament) or stored.has(ornament))
   }
 
-  spared = Set.of(spare.newest_first)
-  spare.newest_first + stored.newest_first.filter(ornament => not spared.has(ornament))
+  spared = Set.of(spare)
+  spare + stored.filter(ornament => not spared.has(ornament))
 }

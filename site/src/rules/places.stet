@@ -1,6 +1,6 @@
 // Each ornament's own record, and the shelf that the records and the copies make between them.
 import json { Json }
-import ./collection { Collection, ornaments_in }
+import ./collection { ornaments_in }
 import ./saved { SavedRound }
 
 // The highest place is first on the shelf, and an ornament's place doesn't depend on the others.
@@ -38,15 +38,16 @@ pub fn first_place(taken: [Placed], now: Moment) -> Int {
   max(now.ms(), highest_place(taken) + 1)
 }
 
-// What the shelf shows. An ornament that's only in a copy goes just ahead of the one after it
-// there.
-pub fn shelf_from(records: [Placed], spare: Collection, stored: Collection) -> List<Placed> {
+// What the shelf shows. `stored` may be out of date, but `spare` has only what an earlier page has
+// kept, perhaps afresh. An ornament with no place yet goes just ahead of the next in those copies.
+pub fn shelf_from(records: [Placed], spare: [SavedRound], stored: [SavedRound]) -> List<Placed> {
   latest = latest_of(records)
   var shelf = latest.values().filter(record => not record.is_rubbed_out)
-  gone = Set.of(latest.values().filter(record => record.is_rubbed_out).map(it => it.ornament))
+  copied =
+    ornaments_in(spare, stored.filter(ornament => latest.get(ornament)?.is_rubbed_out != true))
   front = highest_place(shelf)
   var place = 0
-  for ornament in reverse ornaments_in(spare.without(gone), stored.without(gone)) {
+  for ornament in reverse copied {
     if latest.get(ornament) is some(record) and not record.is_rubbed_out {
       place = record.place
     } else {

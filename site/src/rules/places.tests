@@ -9,9 +9,7 @@ fn rubbed_out(number: Int, place: Int) -> Placed {
   Placed { ..kept(number, place), is_rubbed_out: true }
 }
 
-fn copy_of(numbers: [Int], follows_records: Bool = false) -> Collection {
-  Collection { newest_first: numbers.map(sample), follows_records }
-}
+fn copy_of(numbers: [Int]) -> List<SavedRound> { numbers.map(sample) }
 
 fn numbers_on(shelf: [Placed]) -> List<Int> {
   all = List.filled_by(kept_ornaments.size, sample)
@@ -29,19 +27,19 @@ test "every tab has the same shelf, in whichever order it reads the records" (se
   ]
   var rng = random.new(seed)
   rng.shuffle(edit records)
-  expect numbers_on(shelf_from(records, Collection {}, Collection {})) == [2, 0, 1, 4]
+  expect numbers_on(shelf_from(records, [], [])) == [2, 0, 1, 4]
 }
 
 test "what an earlier page keeps goes first, even if it was rubbed out before" {
   records = [kept(0, 10), kept(1, 20), rubbed_out(2, 30), rubbed_out(3, 15)]
   fresh = each(2, 3, 4)
-  shelf = shelf_from(records, copy_of([fresh, 1, 0]), copy_of([fresh, 1, 0]))
+  shelf = shelf_from(records, copy_of([fresh]), copy_of([fresh, 1, 0]))
   expect numbers_on(shelf) == [fresh, 1, 0] and shelf[0].place > 30
 }
 
 test "a copy that's out of date brings back nothing that was rubbed out" {
-  stale = copy_of([1, 0], follows_records: true)
-  expect numbers_on(shelf_from([kept(0, 10), rubbed_out(1, 20)], stale, stale)) == [0]
+  stale = copy_of([1, 0])
+  expect numbers_on(shelf_from([kept(0, 10), rubbed_out(1, 20)], [], stale)) == [0]
 }
 
 test "an ornament that a crash had hidden comes back behind what was kept meanwhile" {

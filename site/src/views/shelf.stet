@@ -13,6 +13,8 @@ pub view Shelf() {
     <p>"The shelf that’s stored in this browser can’t be read. Keep will start a new one."</p>
   } else if keepsakes.unreadable_count > 0 {
     <p>"This page can’t read {keepsakes.unreadable_count} of them."</p>
+  } else if keepsakes.may_lack_some {
+    <p>"This browser’s storage couldn’t be read, so some of them may not be shown."</p>
   } else if keepsakes.ornaments.is_empty() {
     <p>"None yet. When you like what’s on your slate, press Keep."</p>
   }

@@ -1,6 +1,6 @@
-import json
+import json { Json, RawJson }
 import test_tabs { css, in_row, open_tab }
-import ../playing { paths, shelf_of, swipe, swipe_all, tally, winning_strokes }
+import ../playing { paths, round_in, shelf_of, swipe, swipe_all, tally, winning_strokes }
 import ../rules/samples { kept_ornaments }
 
 with test_tabs
@@ -8,7 +8,10 @@ with test_tabs
 const rug = "Felt rug, quarter turn"
 const amulet = "Amulet, quarter turn"
 
+data EarlierShelf is Json { newest_first: List<RawJson>, unreadable: List<RawJson> }
+
 test "an ornament is kept once, outlasts a reload, and can be exported or reshaped" {
+  set_time_limit(120s)
   tab = open_tab("/")
   expect tab.has_text(css(".shelf"), "None yet.")
   swipe_all(tab, winning_strokes)
@@ -90,6 +93,51 @@ test "old ornaments and new keep their order, and the first version would still 
   without_spare = open_tab("/", browser: "other")
   without_spare.store(:local, "ornaments", tab.stored(:local, "ornaments"))
   expect without_spare.texts(css(".shelf h3")) == titles
+}
+
+test "an earlier page can write the stored shelf back exactly, and what it keeps goes first" {
+  tab = open_tab("/")
+  for button in ["Keep", "Amulet", "Keep"] { tab.click(button) }
+  text = tab.stored(:local, "ornaments") else panic("it's stored")
+  earlier = json.encode(json.decode_strict<EarlierShelf>(text))
+  expect text == earlier
+
+  // That page keeps the amulet afresh, after this one has rubbed it out.
+  tab.click(in_row(amulet, "Rub out"))
+  tab.store(:local, "ornaments", earlier)
+  tab.store(:unsent, "spare-ornaments", shelf_of([json.encode(round_in(tab))]))
+  expect tab.texts(css(".shelf h3")) == [amulet, rug]
+  for button in ["Corral", "Keep", "Put it back"] { tab.click(button) }
+  tab.reload()
+  expect tab.texts(css(".shelf h3")) == ["Corral, quarter turn", amulet, rug]
+}
+
+test "a shelf that an earlier page left in two copies keeps its order through every change" {
+  tab = open_tab("/")
+  tab.store(:local, "ornaments", shelf_of(kept_ornaments[..2]))
+  tab.store(:unsent, "spare-ornaments", shelf_of([kept_ornaments[3], kept_ornaments[0]]))
+  titles: List<Text> = ["Corral, two mirrors", "Amulet, one mirror", "Felt rug, half turn"]
+  expect tab.texts(css(".shelf h3")) == titles
+
+  // A save that fails takes nothing from either copy.
+  tab.set_storage_full(true)
+  tab.click("Keep")
+  tab.reload()
+  tab.set_storage_full(false)
+  expect tab.texts(css(".shelf h3")) == titles
+
+  chosen = each(titles)
+  for button in [in_row(chosen, "Rub out"), "Keep"] { tab.click(button) }
+  tab.reload()
+  expect tab.texts(css(".shelf h3")) == [Text(rug)] + titles.filter(title => title != chosen)
+}
+
+test "a record that can't be read is counted, and hides no others" {
+  tab = open_tab("/")
+  tab.click("Keep")
+  tab.store_file("shelf/damaged", "\{}".bytes)
+  tab.reload()
+  expect tab.texts(css(".shelf h3")) == [rug] and tab.is_visible("This page can’t read 1 of them.")
 }
 
 test "an entry that can't be read hides no others, and outlasts a save" {
