@@ -12,6 +12,7 @@ A knot puzzle in chalk. The mother camel's line is ochre, her calf's is white, a
 - **Challenge her** begins a new, unhelped round on the knot as it stands, and is one step for Undo. Your cousin stops any showing and has her go, in one stroke more than the shortest way. Start over then goes back to your knot, and the slate takes the focus. The button is disabled while the round has no strokes, and also while the knot is one line, since she couldn't be beaten on that. Any other knot will do, even one where the camels already share a line.
 - **Undo** takes back a stroke and its place in the count, or brings back the last knot. Your score is the count when you first made one line, and reshaping after that is free. If the slate has the focus, it keeps it through Ctrl+Z and Ctrl+Shift+Z.
 - **Keep** puts a design on your shelf, and **Export SVG** saves it as a file. **Reshape** puts it back on the slate, and moves the focus there. The shelf and the current knot are stored in your browser. Tabs share the shelf, but each has its own slate, and a new tab starts from the one that was changed last.
+- **The shelf has the newest ornament first.** Two that are kept at the same instant may come in either order, the same in every tab. After **Rub out**, **Put it back** returns an ornament to its old place among the others, whatever was kept, rubbed out or put back meanwhile. One that was kept afresh meanwhile stays where it now is, just once.
 
 It's written in Stet, whose pages are experimental. It has only been tried in Chromium.
 
@@ -29,6 +30,9 @@ It's written in Stet, whose pages are experimental. It has only been tried in Ch
 - **Help is stored with the strokes, and can be lost with them,** by a crash or a failed save. A tab that still runs the page from before Grandmother drops it from whatever that tab saves.
 - **A challenge is unhelped, however you came by its knot,** even by following Grandmother.
 - **A tab that still runs the page from before Challenge her** calls a challenge's ornament damaged if its camels start on one line. It stays stored, and a reload brings it back.
+- **A tab that still runs the page from before the shelf's records** sees the shelf and can add to it, but isn't safe from a crash or another tab's save. If it rubs out an ornament that has a record, this page still shows that. One from before the spare copy can't keep afresh an ornament that this page has rubbed out.
+- **Rub out doesn't free all of an ornament's room,** since its record stays in the browser, marked as rubbed out.
+- **If the browser refuses IndexedDB,** the page says so, and that saving failed. The shelf then has only its copy, which isn't safe from a crash or another tab's save.
 - **An unreadable entry stays stored and counted,** and can't be rubbed out. A damaged round gives way to the first knot, unless the round that was changed last in any tab is sound.
 - **A frame's plan never changes,** since ornaments are rebuilt from their strokes. A different plan would be a new frame.
 - **The largest deals, and rounds of hundreds of strokes, take a while.** A shelf of 30 unsolved Roof ring ornaments, of 200 strokes each, loads in about four seconds.
@@ -87,11 +91,11 @@ The proofs are about the game's rules, and these gaps apply to them all:
 **The export matches the slate.**
 - *Only tested:* the file is the slate's own SVG element, written out. Each of its elements and attributes is compared with the page's, in every frame and symmetry. A script compares their pixels on the built page, for five samples at three screen widths, on the slate and the shelf. The aiming marks, Grandmother's pointer, puffs, race and rounded corners aren't part of the drawing, and aren't exported.
 
-**What you keep stays as you kept it.** The shelf is stored twice, with a spare copy in case of a crash.
-- *Proved:* adding an ornament to a copy, or taking one off, leaves its others as they were and in order. The shelf lists every ornament that's in either copy, and no others. When a damaged copy is read entry by entry, each entry is either read or set aside, and none is dropped.
-- *Only tested:* writing and reading the browser's storage, that an ornament or a round comes back the same, the order that the shelf shows, and that each tab keeps its slate through a reload. A script kills the browser after Keep, and finds the ornament again by the spare copy. Samples in site/src/rules/kept pin the shape of an ornament in each frame.
+**What you keep stays as you kept it, and in its order, until you rub it out, unless the page says that saving failed.** Each ornament has a record of its own, with its place. The whole shelf is also stored as one copy, which earlier pages use. Those keep a spare copy too, and their ornaments get records at this page's next change to the shelf.
+- *Proved:* given the records and the copies, the shelf lists each recorded ornament, unless it was rubbed out or kept afresh, and is in the order of the places. It lists everything in the spare copy, everything in the other that was never rubbed out, and nothing else. That other copy can't move a recorded ornament, or bring back one that was rubbed out. The place for a new ornament is ahead of all that are taken, whatever the clock says. When a damaged copy is read entry by entry, each entry is either read or set aside, and none is dropped.
+- *Only tested:* which records Keep, Rub out and Put it back write, which random sessions in two tabs compare with a model. Also the places of an earlier page's ornaments, that none is shown twice, writing and reading the browser's storage, that an ornament or a round comes back the same, and that each tab keeps its slate through a reload. One script changes the shelf in two tabs at once. Another kills the browser after Keep, even one that's pressed the instant that the page opens after a crash. Samples in site/src/rules/kept pin the shape of an ornament in each frame.
 - *Also only tested:* an entry that can't be read is counted above the shelf, and stays stored. An ornament whose puzzle no longer checks is drawn and can be exported, but not reshaped. If the whole shelf can't be read, the page says so, and Keep starts a new one. A current round that doesn't check is replaced, as the limits say.
-- *Not covered:* an ornament that was rubbed out just before a crash may come back. One can be lost if two tabs keep at the same instant, or if it's kept the instant that the page opens after a crash, and the browser soon crashes again.
+- *Not covered:* a change takes a moment to reach the disk, and a crash in that moment can undo it. Keep says "It’s with your ornaments" only after that.
 
 **Nothing that goes wrong with the sound changes the knot, the score or what's saved.**
 - *Checked by the compiler:* only web_audio.stet can reach the browser's sound.

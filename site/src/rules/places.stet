@@ -13,13 +13,12 @@ fn Placed.outranks(self, other: Placed) -> Bool {
   @place > other.place or (@place == other.place and @is_rubbed_out)
 }
 
-// Ornaments that were kept at the same instant may share a place.
-fn Placed.comes_before(self, other: Placed) -> Bool {
-  @place > other.place
-    or (@place == other.place and json.encode(@ornament) < json.encode(other.ornament))
-}
-
 fn latest_of(records: [Placed]) -> Map<SavedRound, Placed> {
+  claim every ornament, found in result { found.ornament == ornament and records.has(found) }
+  claim every record in records {
+    result.get(record.ornament) is some(found) and (found == record or found.outranks(record))
+  }
+
   var latest = Map<SavedRound, Placed>()
   for record in records {
     if latest.get(record.ornament) is some(other) and other.outranks(record) { continue }
@@ -39,25 +38,82 @@ pub fn first_place(taken: [Placed], now: Moment) -> Int {
 }
 
 // What the shelf shows. `stored` may be out of date, but `spare` has only what an earlier page has
-// kept, perhaps afresh. An ornament with no place yet goes just ahead of the next in those copies.
+// kept, perhaps afresh.
 pub fn shelf_from(records: [Placed], spare: [SavedRound], stored: [SavedRound]) -> List<Placed> {
-  latest = latest_of(records)
-  var shelf = latest.values().filter(record => not record.is_rubbed_out)
-  copied =
-    ornaments_in(spare, stored.filter(ornament => latest.get(ornament)?.is_rubbed_out != true))
-  front = highest_place(shelf)
-  var place = 0
-  for ornament in reverse copied {
-    if latest.get(ornament) is some(record) and not record.is_rubbed_out {
-      place = record.place
-    } else {
-      // The newest also goes ahead of any that may yet be put back.
-      if place == front { place = highest_place(records) }
-      place += 1
-      shelf.push(Placed { ornament, place })
+  // Whatever the copies say, an ornament has its place until it's rubbed out or kept afresh.
+  claim every kept in records {
+    result.has(kept)
+      or kept.is_rubbed_out
+      or records.any(other => other.ornament == kept.ornament and other.outranks(kept))
+  }
+
+  // What an earlier page stored is there, unless this one has rubbed it out.
+  claim every ornament in spare { result.any(shown => shown.ornament == ornament) }
+  claim every ornament in stored {
+    result.any(shown => shown.ornament == ornament)
+      or records.any(other => other.ornament == ornament and other.is_rubbed_out)
+  }
+
+  // Nothing else is, and a copy that's out of date brings back nothing that was rubbed out.
+  claim every shown in result {
+    records.has(shown) or spare.has(shown.ornament) or stored.has(shown.ornament)
+  }
+
+  claim every shown in result {
+    every other in records {
+      if other.ornament == shown.ornament and not spare.has(shown.ornament) {
+        records.has(shown) and not other.outranks(shown)
+      }
     }
   }
 
-  shelf.sort_with((one, other) => one.comes_before(other))
-  shelf
+  claim every i in 1..result.size { result[i - 1].place >= result[i].place }
+
+  latest = latest_of(records)
+  recorded = latest.values().filter(record => not record.is_rubbed_out)
+  copied =
+    ornaments_in(spare, stored.filter(ornament => latest.get(ornament)?.is_rubbed_out != true))
+  unrecorded = unrecorded_in(copied, recorded, highest_place(records))
+  prove every shown in recorded {
+    latest.get(shown.ornament) == shown and not shown.is_rubbed_out
+  }
+
+  prove every _, found in latest { found.is_rubbed_out or recorded.has(found) }
+  prove every shown in unrecorded { spare.has(shown.ornament) or not latest.has(shown.ornament) }
+  in_order(recorded + unrecorded)
+}
+
+// Each goes just ahead of the next in `copied`. One that's newer than all that are recorded also
+// goes ahead of `highest`, since the ornament there may yet be put back.
+fn unrecorded_in(copied: [SavedRound], recorded: [Placed], highest: Int) -> List<Placed> {
+  claim every ornament in copied {
+    recorded.any(it => it.ornament == ornament) or result.any(it => it.ornament == ornament)
+  }
+
+  claim every placed in result {
+    copied.has(placed.ornament) and not recorded.any(it => it.ornament == placed.ornament)
+  }
+
+  places = Map.of(recorded, it => (it.ornament, it.place))
+  front = highest_place(recorded)
+  var unrecorded = List<Placed>(), place = 0
+  for ornament in reverse copied {
+    if places.get(ornament) is some(known) {
+      place = known
+    } else {
+      place = 1 + if place == front { highest } else { place }
+      unrecorded.push(Placed { ornament, place })
+    }
+  }
+
+  unrecorded
+}
+
+// Two that were kept at the same instant may share a place, and every tab has to order them alike.
+fn in_order(shelf: [Placed]) -> List<Placed> {
+  claim every placed in shelf { result.has(placed) }
+  claim every placed in result { shelf.has(placed) }
+  claim every i in 1..result.size { result[i - 1].place >= result[i].place }
+
+  shelf.sorted_by(placed => (-placed.place, json.encode(placed.ornament)))
 }
