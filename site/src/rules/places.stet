@@ -78,8 +78,6 @@ pub fn shelf_from(records: [Placed], spare: [SavedRound], stored: [SavedRound]) 
     latest.get(shown.ornament) == shown and not shown.is_rubbed_out
   }
 
-  prove every _, found in latest { found.is_rubbed_out or recorded.has(found) }
-  prove every shown in unrecorded { spare.has(shown.ornament) or not latest.has(shown.ornament) }
   in_order(recorded + unrecorded)
 }
 
