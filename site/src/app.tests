@@ -1,6 +1,8 @@
 import test_tabs { css, open_tab, wait }
 import ./drawing/reading { count_woven_lines, read_strands }
-import ./playing { attributes, lines_drawn, paths, swipe, swipe_all, tally, winning_strokes }
+import ./playing {
+  attributes, bowing, choice, lines_drawn, paths, slate, swipe, swipe_all, tally, winning_strokes,
+}
 import ./rules/samples { across, down }
 
 with test_tabs
@@ -17,7 +19,7 @@ test "the page opens on a woven knot of seven lines" {
 test "a gap's dash lies the way that the bow went, and bowing along it closes the gap" {
   tab = open_tab("/")
   dash = css(".gap[d^='M300.0,260.0']")
-  tab.press_in(css(".face"), "up")
+  tab.press_in(slate, "up")
   tab.click("Bow across")
   expect tab.attribute(dash, "d") == "M300.0,260.0m-6 0h12"
   tab.click("Bow down")
@@ -36,9 +38,9 @@ test "the drawing and the tally follow each swipe" {
 
 test "a swipe shows what it will do to each twin, and Escape calls it off" {
   tab = open_tab("/")
-  tab.point_at(css("#bowing"), 320.0, 220.0)
+  tab.point_at(bowing, 320.0, 220.0)
   tab.pointer_down()
-  tab.point_at(css("#bowing"), 370.0, 220.0)
+  tab.point_at(bowing, 370.0, 220.0)
   expect attributes(tab, ".ring", "transform")
     == ["340 220", "380 340", "260 380", "220 260"].map(spot => "translate({spot}) scale(40)")
   expect tab.count(css(".ring:nth-child(odd) .level, .ring:nth-child(even) .upright")) == 4
@@ -49,17 +51,16 @@ test "a swipe shows what it will do to each twin, and Escape calls it off" {
 
 test "an interrupted touch is no stroke, and nor is a swipe that a second finger joins" {
   tab = open_tab("/")
-  slate = css("#bowing")
-  tab.finger_down(slate, 320.0, 220.0)
-  tab.finger_move(slate, 370.0, 220.0)
+  tab.finger_down(bowing, 320.0, 220.0)
+  tab.finger_move(bowing, 370.0, 220.0)
   tab.cancel_touch()
   expect tally(tab) == "7 0 4" and tab.count(css(".bow")) == 0
 
-  tab.finger_down(slate, 320.0, 220.0)
-  tab.finger_move(slate, 370.0, 220.0)
+  tab.finger_down(bowing, 320.0, 220.0)
+  tab.finger_move(bowing, 370.0, 220.0)
   expect tab.count(css(".bow")) == 1
-  tab.finger_down(slate, 400.0, 300.0, finger: 2)
-  tab.finger_move(slate, 440.0, 300.0, finger: 2)
+  tab.finger_down(bowing, 400.0, 300.0, finger: 2)
+  tab.finger_move(bowing, 440.0, 300.0, finger: 2)
   tab.finger_up(finger: 2)
   expect tally(tab) == "7 0 4" and tab.count(css(".bow")) == 0
   tab.finger_up()
@@ -71,19 +72,19 @@ test "a tap and a button, or the keys, make the same stroke as a swipe" {
   swipe(swiped, down(1, -2))
 
   tapped = open_tab("/", browser: "tap")
-  tapped.finger_down(css("#bowing"), 345.0, 215.0)
+  tapped.finger_down(bowing, 345.0, 215.0)
   tapped.finger_up()
   expect tally(tapped) == "7 0 4"
   tapped.click("Bow down")
   expect paths(tapped) == paths(swiped)
 
   typed = open_tab("/", browser: "keys")
-  for key in ["d", "up", "up"] { typed.press_in(css(".face"), key) }
+  for key in ["d", "up", "up"] { typed.press_in(slate, key) }
   typed.key_down("d")
   typed.key_repeat("d")
   typed.key_up("d")
   expect paths(typed) == paths(swiped) and tally(typed) == "3 1 4"
-  expect typed.texts(css("#choice")) == ["Crossing in row 5, column 8"]
+  expect choice(typed) == "Crossing in row 5, column 8"
 }
 
 test "the mother turns nearer or away, and the calf nurses just while there's one line" {
@@ -136,17 +137,17 @@ test "the help opens and closes, and gaps across a mirror are marked as it says"
   for button in ["Amulet", "Two mirrors"] { tab.click(button) }
   marked = tab.count(css(".blocking"))
   expect marked >= 4 and tab.count(css(".mirrors path")) == 2
-  for key in ["up", "a"] { tab.press_in(css(".face"), key) }
+  for key in ["up", "a"] { tab.press_in(slate, key) }
   expect tab.count(css(".blocking")) == marked - 2
 }
 
 test "the page fits a phone, a tablet and a laptop, and the slate holds still during play" {
   tab = open_tab("/")
   tab.resize(each(340, 768, 1100), 800)
-  before = tab.bounding_box(css("#bowing"))
+  before = tab.bounding_box(bowing)
   for stroke in winning_strokes {
     swipe(tab, stroke)
-    expect tab.bounding_box(css("#bowing")) == before
+    expect tab.bounding_box(bowing) == before
   }
 
   tab.click("Keep")

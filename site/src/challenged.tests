@@ -1,8 +1,8 @@
 // A round on a knot of the player's own.
 import test_tabs { BrowserTab, css, open_tab }
 import ./playing {
-  ask, captions, obey, paths, quick_win, round_in, speech, swipe, swipe_all, tally, the_crossing,
-  winning_strokes,
+  advice, ask, captions, choice, obey, open_tangle, paths, quick_win, round_in, slate, speech,
+  swipe, swipe_all, tally, the_crossing, winning_strokes,
 }
 import ./rules/knot { Stroke }
 import ./rules/samples { down }
@@ -10,14 +10,8 @@ import ./views/chalk_drawing { cousin_drawing, first_shelf_drawing }
 
 with test_tabs
 
+// This is the shortest way from the tangle.
 const way_home: List<Stroke> = [the_crossing] + quick_win
-
-// The tangle has 11 lines, and its shortest way has four strokes.
-fn open_tangle() -> BrowserTab {
-  tab = open_tab("/")
-  swipe(tab, the_crossing)
-  tab
-}
 
 // Her slate at each step of Show me.
 fn her_showing(tab: BrowserTab) -> List<List<Text>> {
@@ -130,16 +124,16 @@ test "a challenge outlasts a reload, and comes back in a new tab and from the sh
 
 test "a keyboard player can challenge her and go straight on" {
   tab = open_tab("/")
-  tab.focus(css("#slate"))
+  tab.focus(slate)
   for key in ["up", "a"] { tab.press(key) }
   while not tab.is_focused("Challenge her") { tab.press("tab") }
   tab.press("enter")
-  expect tab.is_focused(css("#slate")) and tab.count(css(".chosen")) == 1
-  expect tab.has_text(css("#choice"), "row 6, column 7")
+  expect tab.is_focused(slate) and tab.count(css(".chosen")) == 1
+  expect choice(tab).contains("row 6, column 7")
   for number in [4, 3, 2, 1] {
     tab.press("g")
-    expect tab.has_text(css("#advice"), " here. {number.with_noun("stroke", "strokes")} to go.")
-    tab.press(if tab.has_text(css("#advice"), "across") { "a" } else { "d" })
+    expect advice(tab).contains(" here. {number.with_noun("stroke", "strokes")} to go.")
+    tab.press(if advice(tab).contains("across") { "a" } else { "d" })
   }
 
   expect tally(tab) == "1 4 5"

@@ -1,6 +1,6 @@
 import json
 import test_tabs { css, open_tab }
-import ./playing { lines_drawn, paths, swipe, swipe_all, tally, winning_strokes }
+import ./playing { lines_drawn, paths, slate, swipe, swipe_all, tally, winning_strokes }
 import ./rules/herd { is_one_line }
 import ./rules/knot { Knot }
 import ./rules/samples { across }
@@ -52,7 +52,7 @@ test "New knot never deals the knot that's on the slate, even where there are fe
 test "choosing a frame keeps the symmetry, and choosing it again keeps the knot" {
   tab = open_tab("/")
   tab.click("Two mirrors")
-  tab.press_in(css(".face"), "up")
+  tab.press_in(slate, "up")
   expect tab.is_visible("Bow across")
   tab.click("Corral")
   expect tab.texts(css("fieldset [aria-pressed=true]")) == ["Corral", "Two mirrors"]

@@ -2,8 +2,10 @@
 import random
 import test_tabs { css, open_tab }
 import ./playing {
-  ask, captions, obey, paths, quick_win, round_in, speech, swipe, swipe_all, tally, the_crossing,
+  ask, captions, obey, paths, quick_win, round_in, slate, speech, swipe, swipe_all, tally,
+  the_crossing,
 }
+import ./rules/samples { first_win, half_played }
 import ./views/chalk_drawing { first_shelf_drawing }
 
 with test_tabs
@@ -80,14 +82,10 @@ test "help stays with its round, and passes neither to a new knot nor to an orna
   expect speech(tab) == without_help
 }
 
-// These are just as the page stored them before it had Grandmother.
-const first_win: [u8] = embed "rules/kept/first-win.json"
-const half_played: [u8] = embed "rules/kept/half-played.json"
-
 test "an ornament and a round from before Grandmother open as they were, unhelped" {
   tab = open_tab("/")
-  tab.store(:local, "ornaments", first_win.utf8_lossy())
-  tab.store(:session, "tab-round", half_played.utf8_lossy())
+  tab.store(:local, "ornaments", first_win)
+  tab.store(:session, "tab-round", half_played)
   tab.reload()
   expect captions(tab) == ["Joined in 3 to her 4"] and tally(tab) == "3 1 4"
   swipe_all(tab, quick_win[1..])
@@ -125,7 +123,7 @@ test "in a random session, a round is helped just if she was asked in it before 
       :reshape => css(".shelf li:first-child button", text: "Reshape")
     }
 
-    tab.press_in(css("#slate"), "up")
+    tab.press_in(slate, "up")
     if tab.is_disabled(button) { continue }
     tab.click(button)
     if step == :obey { obey(tab) }

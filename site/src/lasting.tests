@@ -1,7 +1,7 @@
 // What the player has made should outlast whatever happens to the page, in whichever tab.
 import random
 import test_tabs { BrowserTab, TabStorageArea, css, in_row, open_tab, wait }
-import ./playing { paths, tally }
+import ./playing { paths, slate, tally, titles }
 import ./views/chalk_drawing { first_shelf_drawing }
 
 with test_tabs
@@ -16,7 +16,7 @@ fn session<T: Copy>(kinds: [T], seed: Int) -> List<(Int, T)> {
 
 type SlateStep = bow | new_knot | undo | reload | reopen
 
-fn slate(tab: BrowserTab) -> (Text, List<Text>) { (tally(tab), paths(tab)) }
+fn work_on(tab: BrowserTab) -> (Text, List<Text>) { (tally(tab), paths(tab)) }
 
 test "a slate changes only by what's done in its own tab" {
   set_time_limit(120s)
@@ -24,12 +24,12 @@ test "a slate changes only by what's done in its own tab" {
 
   // Without sound, this can run in the simulated browser, which is quicker.
   tabs[0].click("Mute")
-  var changed_last = slate(tabs[0])
+  var changed_last = work_on(tabs[0])
   var expected = [changed_last, changed_last]
   for (which, step) in session(SlateStep.all, each(0..4)) + [(0, :reload), (1, :reload)] {
     tab = tabs[which]
     match step {
-      :bow => for key in ["up", "a"] { tab.press_in(css(".face"), key) }
+      :bow => for key in ["up", "a"] { tab.press_in(slate, key) }
       :new_knot => tab.click("New knot")
       :undo => tab.press("ctrl+z")
       :reload => tab.reload()
@@ -40,12 +40,12 @@ test "a slate changes only by what's done in its own tab" {
       }
     }
 
-    if step is :bow | :new_knot | :undo and slate(tab) != expected[which] {
-      changed_last = slate(tab)
+    if step is :bow | :new_knot | :undo and work_on(tab) != expected[which] {
+      changed_last = work_on(tab)
       expected[which] = changed_last
     }
 
-    for i, other in tabs { expect slate(other) == expected[i] }
+    for i, other in tabs { expect work_on(other) == expected[i] }
   }
 }
 
@@ -113,7 +113,7 @@ test "the shelf stays as you left it, whichever older texts take the place of it
       versions.push(copies.map(((area, key)) => tab.stored(area, key)))
       for i, (area, key) in copies { tab.store(area, key, versions[rng.below(versions.size)][i]) }
       if rng.below(3) == 0 { tab.reload() }
-      for other in tabs { expect other.texts(css(".shelf h3")) == expected }
+      for other in tabs { expect titles(other) == expected }
     }
   }
 }

@@ -1,7 +1,7 @@
 // An ornament should keep its place among the others, whatever is kept, rubbed out or put back.
 import random
 import test_tabs { BrowserTab, css, in_row, open_tab }
-import ./playing { shelf_of }
+import ./playing { shelf_of, titles }
 import ./rules/samples { kept_ornaments }
 
 with test_tabs
@@ -15,8 +15,6 @@ fn open_abc() -> BrowserTab {
   for button in ["Corral", "Keep", "Four winds", "Keep", "Amulet", "Keep"] { tab.click(button) }
   tab
 }
-
-fn titles(tab: BrowserTab) -> List<Text> { tab.texts(css(".shelf h3")) }
 
 // These two use the keys, since the toasts may cover a button.
 fn rub_out(tab: BrowserTab, title: Str) { tab.press_in(in_row(title, "Rub out"), "enter") }

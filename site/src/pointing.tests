@@ -1,31 +1,26 @@
 // Grandmother's pointing should never carry over into another round.
 import test_tabs { BrowserTab, css, open_tab }
-import ./playing { ask, obey, round_in, swipe, tally, the_crossing }
+import ./playing { ask, choice, obey, open_tangle, round_in, slate, tally, tap, the_crossing }
 
 with test_tabs
-
-fn open_challenge() -> BrowserTab {
-  tab = open_tab("/")
-  swipe(tab, the_crossing)
-  tab.click("Challenge her")
-  tab
-}
 
 fn has_no_choice(tab: BrowserTab) -> Bool {
   tab.count(css("#bowing .ring")) == 0 and tab.is_visible("Swipe across a crossing, or tap one.")
 }
 
 test "her junction isn't chosen once Redo has brought a challenge back" {
-  tab = open_challenge()
+  tab = open_tangle()
+  tab.click("Challenge her")
   tab.click("Undo")
   _ = ask(tab)
-  expect tab.has_text(css("#choice"), "row 1, column 2")
+  expect choice(tab).contains("row 1, column 2")
   tab.click("Redo")
   expect tally(tab) == "11 0 5" and has_no_choice(tab)
 }
 
 test "her junction isn't chosen once Undo has left a challenge" {
-  tab = open_challenge()
+  tab = open_tangle()
+  tab.click("Challenge her")
   _ = ask(tab)
   tab.click("Undo")
   expect tally(tab) == "11 1 4" and has_no_choice(tab)
@@ -38,12 +33,11 @@ test "her junction isn't chosen after Reshape" {
 }
 
 test "a junction that you tapped stays chosen in another round" {
-  tab = open_challenge()
-  tab.point_at(css("#bowing"), 300.0, 260.0)
-  tab.pointer_down()
-  tab.pointer_up()
+  tab = open_tangle()
+  tab.click("Challenge her")
+  tap(tab, the_crossing.at)
   tab.click("Undo")
-  expect tab.count(css(".chosen")) == 1 and tab.has_text(css("#choice"), "row 6, column 7")
+  expect tab.count(css(".chosen")) == 1 and choice(tab).contains("row 6, column 7")
 }
 
 type Meanwhile = nothing | obey | choose_another | wander_and_return | obey_and_choose_again
@@ -58,16 +52,16 @@ test "however another round comes, the choice stays just if it was yours and not
   if obeys and way == "Redo" { return }
   tab = open_tab("/")
   for button in ["Mute", "Keep"] { tab.click(button) }
-  for key in ["up", "a"] { tab.press_in(css("#slate"), key) }
+  for key in ["up", "a"] { tab.press_in(slate, key) }
   tab.click("Challenge her")
   if way == "Redo" { tab.click("Undo") } else { tab.press("d") }
 
   _ = ask(tab)
   if obeys { obey(tab) }
-  hers = tab.texts(css("#choice"))
+  hers = choice(tab)
   if meanwhile is not :nothing | :obey {
-    tab.press_in(css("#slate"), "right")
-    expect tab.texts(css("#choice")) != hers
+    tab.press_in(slate, "right")
+    expect choice(tab) != hers
     if meanwhile != :choose_another { tab.press("left") }
   }
 

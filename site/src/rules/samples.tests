@@ -25,3 +25,11 @@ pub fn Tangle.knot(self) -> Knot {
 const kept_file: [u8] = embed "kept/ornaments.jsonl"
 
 pub const kept_ornaments: List<Text> = kept_file.utf8_lossy().lines().map(line => Text(line))
+
+// A shelf with the first knot won in three, and a round that has one stroke. They were stored
+// before the page had Grandmother, and when the cousin's wasted stroke always came first.
+const first_win_file: [u8] = embed "kept/first-win.json"
+const half_played_file: [u8] = embed "kept/half-played.json"
+
+pub const first_win: Text = first_win_file.utf8_lossy()
+pub const half_played: Text = half_played_file.utf8_lossy()

@@ -1,7 +1,10 @@
 import test_tabs { BrowserTab, css, open_tab }
-import ../playing { lines_drawn, paths, speech, swipe, swipe_all, tally, winning_strokes }
-import ../rules/knot { Stroke }
-import ../rules/samples { across, down }
+import ../playing {
+  captions, junction_of, lines_drawn, paths, progress, speech, swipe, swipe_all, tally,
+  winning_strokes,
+}
+import ../rules/knot { Direction, Stroke }
+import ../rules/samples { across, down, first_win }
 import ./chalk_drawing { first_shelf_drawing }
 
 with test_tabs
@@ -9,14 +12,8 @@ with test_tabs
 // Reads her stroke from the solid ring on her slate, and from the words under it.
 fn stroke_shown(tab: BrowserTab) -> Stroke {
   transform = tab.attribute(css("#cousin-stroke .ring:not(.twin)"), "transform") else ""
-  numbers = transform
-    .replace("(", " ")
-    .replace(")", " ")
-    .split(' ')
-    .list()
-    .filter_map(word => word.to_int())
-  (x, y) = ((numbers[0] - 300) / 40, (numbers[1] - 300) / 40)
-  if tab.has_text(css("#progress"), "across") { across(x, y) } else { down(x, y) }
+  direction = if progress(tab).contains("across") { Direction.across } else { :down }
+  Stroke { at: junction_of(transform), direction }
 }
 
 test "copying the strokes that she shows gives her knot and her score" {
@@ -59,20 +56,17 @@ test "a new knot ends her showing, even if she needs fewer strokes for it" {
   for button in ["Show me", "Back", "Show me", "Next", "Next", "Next", "Next"] { tab.click(button) }
   expect tab.is_visible("Thanks") and tally(tab) == "7 0 4"
   tab.click("Back")
-  expect tab.texts(css("#progress")) == ["3 of 4, down"]
+  expect progress(tab) == "3 of 4, down"
   tab.click("Next")
   tab.click("Amulet")
   expect speech(tab) == "Done! I did it in three strokes."
   expect lines_drawn(tab, cousin_drawing, :amulet) == 1
 }
 
-// The first knot, won in three, as it was stored when her spare stroke always came first.
-const first_win: [u8] = embed "../rules/kept/first-win.json"
-
 test "an old ornament keeps its drawing, its caption and the order of her strokes" {
   tab = open_tab("/")
-  tab.store(:local, "ornaments", first_win.utf8_lossy())
-  expect tab.texts(css(".shelf p")) == ["Joined in 3 to her 4"]
+  tab.store(:local, "ornaments", first_win)
+  expect captions(tab) == ["Joined in 3 to her 4"]
 
   // This also shows that the first knot is still the same one.
   swipe_all(tab, winning_strokes)

@@ -1,7 +1,7 @@
 import json
 import test_tabs { BrowserTab, css, in_row, open_tab }
 import ../drawing/picture { marks_of }
-import ../playing { attributes, swipe_all, winning_strokes }
+import ../playing { attributes, slate, swipe_all, winning_strokes }
 import ../rules/frame { Frame }
 import ../rules/saved { SavedRound }
 import ../rules/symmetry { Symmetry }
@@ -91,7 +91,7 @@ test "in every frame and symmetry, the export is the whole of the slate, and sho
   tab.click(frame.title)
   for symmetry in Symmetry.all {
     tab.click(symmetry.title)
-    for key in ["up", "a"] { tab.press_in(css(".face"), key) }
+    for key in ["up", "a"] { tab.press_in(slate, key) }
     tab.click("Export SVG")
     expect_same_as_drawing(tab, own_drawing)
 

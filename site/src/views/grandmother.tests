@@ -1,6 +1,7 @@
 import test_tabs { BrowserTab, css, open_tab }
 import ../playing {
-  ask, attributes, obey, paths, swipe, swipe_all, tally, the_crossing, winning_strokes,
+  advice, ask, attributes, captions, choice, is_in_view, junction_of, obey, paths, slate, speech,
+  swipe, swipe_all, tally, the_crossing, winning_strokes,
 }
 import ../rules/knot { Stroke }
 import ../rules/symmetry { Symmetry }
@@ -13,14 +14,14 @@ test "asking changes nothing on the slate, and following her makes one line" {
   tab.click("Export SVG")
   expect tab.count(css("#grandmother *")) == 0
   words = ask(tab)
-  chosen = tab.texts(css("#choice"))
-  expect words.contains(" here. 3 strokes to go.") and tab.is_focused(css("#slate"))
+  chosen = choice(tab)
+  expect words.contains(" here. 3 strokes to go.") and tab.is_focused(slate)
   expect tally(tab) == "7 0 4" and tab.is_disabled("Undo")
   tab.click("Export SVG")
   expect tab.downloads()[0].text() == tab.downloads()[1].text()
 
-  tab.press_in(css("#slate"), "down")
-  expect ask(tab) == words and tab.texts(css("#choice")) == chosen
+  tab.press_in(slate, "down")
+  expect ask(tab) == words and choice(tab) == chosen
   for number in ["3 strokes", "2 strokes", "1 stroke"] {
     expect ask(tab).contains(" here. {number} to go.")
     obey(tab)
@@ -51,7 +52,7 @@ test "she stays while you aim, and leaves at any change to the slate" {
   words = ask(tab)
   for key in ["left", "escape"] { tab.press(key) }
   tab.click("Show me")
-  expect tab.texts(css("#advice")) == [words] and tab.count(css("#pointer")) == 1
+  expect advice(tab) == words and tab.count(css("#pointer")) == 1
   tab.click(each("Undo", "Redo", "Start over", "New knot", "Amulet", "Reshape"))
   expect tab.count(css("#grandmother *, #pointer")) == 0
 }
@@ -64,28 +65,24 @@ test "her button, her words and the knot are on the screen together, and nothing
 
   // Here she has the most to say.
   swipe(tab, down(1, 2))
-  fixed = [css("#slate"), css(".toolbar"), css(".grandmother button")]
+  fixed = [slate, css(".toolbar"), css(".grandmother button")]
   before = fixed.map(part => tab.bounding_box(part))
   expect ask(tab).ends_with("count.")
   expect fixed.map(part => tab.bounding_box(part)) == before and before[0].y >= 0.0
   for part in [".grandmother button", "#grandmother svg", "#advice"] {
     box = tab.bounding_box(css(part))
-    expect before[0].y + before[0].height <= box.y and box.y + box.height <= F64(height)
-    expect 0.0 <= box.x and box.x + box.width <= F64(width)
+    expect before[0].y + before[0].height <= box.y and is_in_view(box, width, height)
   }
 
   obey(tab)
   expect fixed.map(part => tab.bounding_box(part)) == before
 }
 
-// Reads a stroke from each of her arrows, whose transforms are like "translate(340 220)
-// rotate(90)".
+// Reads a stroke from each of her arrows.
 fn strokes_pointed_out(tab: BrowserTab) -> List<Stroke> {
-  attributes(tab, "#pointer .arrow", "transform").map(transform => {
-    words = transform.replace("(", " ").replace(")", " ")
-    numbers = words.split(' ').list().filter_map(word => word.to_int())
-    (x, y) = ((numbers[0] - 300) / 40, (numbers[1] - 300) / 40)
-    if numbers[2] == 0 { across(x, y) } else { down(x, y) }
+  attributes(tab, "#pointer .arrow", "transform").map(transform => Stroke {
+    at: junction_of(transform),
+    direction: if transform.contains("rotate(0)") { :across } else { :down },
   })
 }
 
@@ -106,7 +103,7 @@ test "her rings, her words and the chosen junction agree, and each twin's arrow 
 
     place = "row {at.y + 7}, column {at.x + 7}"
     expect tab.has_text(css("#grandmother[role=status]"), "{place}.")
-    expect tab.texts(css("#choice"))[0].ends_with(place)
+    expect choice(tab).ends_with(place)
 
     obey(tab)
     obeyed = paths(tab)
@@ -121,10 +118,10 @@ test "her rings, her words and the chosen junction agree, and each twin's arrow 
 test "she and the cousin can point at once, each with a mask of her own" {
   tab = open_tab("/")
   for button in ["Show me", "Next", "Ask Grandmother"] { tab.click(button) }
-  for slate in ["#pointer", "#cousin-stroke"] {
-    link = tab.attribute(css("{slate} .shade"), "mask") else panic("it has a mask")
+  for marks in ["#pointer", "#cousin-stroke"] {
+    link = tab.attribute(css("{marks} .shade"), "mask") else panic("it has a mask")
     id = link.replace("url(", "").replace(")", "")
-    expect tab.count(css(id)) == 1 and tab.count(css("{slate} {id}")) == 1
+    expect tab.count(css(id)) == 1 and tab.count(css("{marks} {id}")) == 1
   }
 }
 
@@ -132,18 +129,18 @@ test "she can be followed by G, A and D alone, and G does nothing once there's o
   tab = open_tab("/")
   swipe(tab, the_crossing)
   expect tally(tab) == "11 1 4"
-  tab.focus(css("#slate"))
+  tab.focus(slate)
   for number in [4, 3, 2, 1] {
     tab.press("g")
-    expect tab.has_text(css("#advice"), " here. {number} stroke")
-    tab.press(if tab.has_text(css("#advice"), "across") { "a" } else { "d" })
+    expect advice(tab).contains(" here. {number} stroke")
+    tab.press(if advice(tab).contains("across") { "a" } else { "d" })
   }
 
   tab.press("g")
   expect tally(tab) == "1 5 4" and tab.count(css("#grandmother *, #pointer")) == 0
-  expect tab.texts(css("#speech"))[0].starts_with("Pretty! But you took five, and I took four.")
+  expect speech(tab).starts_with("Pretty! But you took five, and I took four.")
   tab.click("Keep")
-  expect tab.texts(css(".shelf p")) == ["Joined in 5 to her 4, with Grandmother"]
+  expect captions(tab) == ["Joined in 5 to her 4, with Grandmother"]
 }
 
 test "How to play explains her, and lists her key" {

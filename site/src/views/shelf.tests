@@ -1,6 +1,8 @@
 import json { Json, RawJson }
 import test_tabs { css, in_row, open_tab }
-import ../playing { paths, round_in, shelf_of, swipe, swipe_all, tally, winning_strokes }
+import ../playing {
+  captions, paths, round_in, shelf_of, swipe, swipe_all, tally, titles, winning_strokes,
+}
 import ../rules/samples { kept_ornaments }
 
 with test_tabs
@@ -21,8 +23,8 @@ test "an ornament is kept once, outlasts a reload, and can be exported or reshap
   tab.click("Amulet")
   tab.click("Keep")
   tab.reload()
-  expect tab.texts(css(".shelf h3")) == [amulet, rug]
-  expect tab.texts(css(".shelf p")) == ["Not joined yet", "Joined in 3 to her 4"]
+  expect titles(tab) == [amulet, rug]
+  expect captions(tab) == ["Not joined yet", "Joined in 3 to her 4"]
 
   tab.click(in_row(rug, "Export this ornament"))
   expect tab.downloads()[0].text().contains(finished[0])
@@ -30,19 +32,19 @@ test "an ornament is kept once, outlasts a reload, and can be exported or reshap
   expect paths(tab) == finished and tally(tab) == "1 3 4"
   swipe(tab, winning_strokes[0])
   tab.click("Keep")
-  expect tab.texts(css(".shelf p"))[0] == "Joined in 3 to her 4, then reshaped"
+  expect captions(tab)[0] == "Joined in 3 to her 4, then reshaped"
   expect paths(tab, first_shelf_drawing + 2) == finished
 }
 
 test "a double click rubs out just one ornament, which can be put back in its place" {
   tab = open_tab("/")
   for button in ["Keep", "Amulet", "Keep", "Half turn", "Keep"] { tab.click(button) }
-  kept = tab.texts(css(".shelf h3"))
+  kept = titles(tab)
   tab.resize(390, 800)
   tab.double_click(in_row(amulet, "Rub out"))
-  expect tab.texts(css(".shelf h3")) == ["Amulet, half turn", rug]
+  expect titles(tab) == ["Amulet, half turn", rug]
   tab.click("Put it back")
-  expect tab.texts(css(".shelf h3")) == kept
+  expect titles(tab) == kept
 }
 
 test "two tabs add to one shelf, and each keeps its own slate" {
@@ -50,7 +52,7 @@ test "two tabs add to one shelf, and each keeps its own slate" {
   second.click("Amulet")
   first.click("Keep")
   second.click("Keep")
-  expect first.texts(css(".shelf h3")) == [amulet, rug] and tally(first) == "7 0 4"
+  expect titles(first) == [amulet, rug] and tally(first) == "7 0 4"
 }
 
 test "with the storage full, play goes on and Keep can be tried again" {
@@ -62,13 +64,13 @@ test "with the storage full, play goes on and Keep can be tried again" {
   tab.set_storage_full(false)
   tab.click("Keep")
   tab.reload()
-  expect tab.texts(css(".shelf h3")) == [amulet]
+  expect titles(tab) == [amulet]
 }
 
 test "a shelf that the first version stored is all there, and knows its own ornaments" {
   tab = open_tab("/")
   tab.store(:local, "ornaments", shelf_of(kept_ornaments))
-  expect tab.texts(css(".shelf p")) == [
+  expect captions(tab) == [
     "Joined in 2 to her 3",
     "Joined in 4 to her 4",
     "Joined in 4 to her 5, then reshaped",
@@ -83,16 +85,16 @@ test "old ornaments and new keep their order, and the first version would still 
   tab = open_tab("/")
   tab.store(:local, "ornaments", shelf_of(kept_ornaments[..2]))
   for button in ["Keep", "Amulet", "Keep"] { tab.click(button) }
-  titles: List<Text> = [amulet, rug, "Amulet, one mirror", "Felt rug, half turn"]
+  listed: List<Text> = [amulet, rug, "Amulet, one mirror", "Felt rug, half turn"]
   chosen = each(amulet, rug, "Felt rug, half turn")
   tab.click(in_row(chosen, "Rub out"))
-  expect tab.texts(css(".shelf h3")) == titles.filter(title => title != chosen)
+  expect titles(tab) == listed.filter(title => title != chosen)
   tab.click("Put it back")
-  expect tab.texts(css(".shelf h3")) == titles
+  expect titles(tab) == listed
 
   without_spare = open_tab("/", browser: "other")
   without_spare.store(:local, "ornaments", tab.stored(:local, "ornaments"))
-  expect without_spare.texts(css(".shelf h3")) == titles
+  expect titles(without_spare) == listed
 }
 
 test "an earlier page can write the stored shelf back exactly, and what it keeps goes first" {
@@ -106,30 +108,30 @@ test "an earlier page can write the stored shelf back exactly, and what it keeps
   tab.click(in_row(amulet, "Rub out"))
   tab.store(:local, "ornaments", earlier)
   tab.store(:unsent, "spare-ornaments", shelf_of([json.encode(round_in(tab))]))
-  expect tab.texts(css(".shelf h3")) == [amulet, rug]
+  expect titles(tab) == [amulet, rug]
   for button in ["Corral", "Keep", "Put it back"] { tab.click(button) }
   tab.reload()
-  expect tab.texts(css(".shelf h3")) == ["Corral, quarter turn", amulet, rug]
+  expect titles(tab) == ["Corral, quarter turn", amulet, rug]
 }
 
 test "a shelf that an earlier page left in two copies keeps its order through every change" {
   tab = open_tab("/")
   tab.store(:local, "ornaments", shelf_of(kept_ornaments[..2]))
   tab.store(:unsent, "spare-ornaments", shelf_of([kept_ornaments[3], kept_ornaments[0]]))
-  titles: List<Text> = ["Corral, two mirrors", "Amulet, one mirror", "Felt rug, half turn"]
-  expect tab.texts(css(".shelf h3")) == titles
+  listed: List<Text> = ["Corral, two mirrors", "Amulet, one mirror", "Felt rug, half turn"]
+  expect titles(tab) == listed
 
   // A save that fails takes nothing from either copy.
   tab.set_storage_full(true)
   tab.click("Keep")
   tab.reload()
   tab.set_storage_full(false)
-  expect tab.texts(css(".shelf h3")) == titles
+  expect titles(tab) == listed
 
-  chosen = each(titles)
+  chosen = each(listed)
   for button in [in_row(chosen, "Rub out"), "Keep"] { tab.click(button) }
   tab.reload()
-  expect tab.texts(css(".shelf h3")) == [Text(rug)] + titles.filter(title => title != chosen)
+  expect titles(tab) == [Text(rug)] + listed.filter(title => title != chosen)
 }
 
 test "a record that can't be read is counted, and hides no others" {
@@ -137,7 +139,7 @@ test "a record that can't be read is counted, and hides no others" {
   tab.click("Keep")
   tab.store_file("shelf/damaged", "\{}".bytes)
   tab.reload()
-  expect tab.texts(css(".shelf h3")) == [rug] and tab.is_visible("This page can’t read 1 of them.")
+  expect titles(tab) == [rug] and tab.is_visible("This page can’t read 1 of them.")
 }
 
 test "an entry that can't be read hides no others, and outlasts a save" {
@@ -147,12 +149,12 @@ test "an entry that can't be read hides no others, and outlasts a save" {
   tab = open_tab("/")
   tab.store(:local, "ornaments", shelf_of([first, damaged, last]))
   tab.reload()
-  expect tab.texts(css(".shelf h3")) == ["Amulet, one mirror", "Felt rug, half turn"]
+  expect titles(tab) == ["Amulet, one mirror", "Felt rug, half turn"]
 
   tab.click("Keep")
   tab.click(in_row("Amulet, one mirror", "Rub out"))
   tab.reload()
-  expect tab.texts(css(".shelf h3")) == [rug, "Felt rug, half turn"]
+  expect titles(tab) == [rug, "Felt rug, half turn"]
   expect tab.is_visible("This page can’t read 1 of them.")
   expect tab.stored(:local, "ornaments")?.contains("[{damaged}]") == true
 }
@@ -161,7 +163,7 @@ test "an entry that was set aside comes back once it can be read, and none is sh
   (first, last) = (kept_ornaments[0], kept_ornaments[1])
   tab = open_tab("/")
   tab.store(:local, "ornaments", "\{\"newest_first\":[{first}],\"unreadable\":[{last},{first}]}")
-  expect tab.texts(css(".shelf p")) == ["Joined in 2 to her 3", "Joined in 4 to her 4"]
+  expect captions(tab) == ["Joined in 2 to her 3", "Joined in 4 to her 4"]
 }
 
 test "an ornament whose puzzle no longer checks keeps its design, and says why it has no score" {
@@ -170,7 +172,7 @@ test "an ornament whose puzzle no longer checks keeps its design, and says why i
   tab = open_tab("/")
   tab.store(:local, "ornaments", shelf_of([sound, unsolved]))
   notice = "Its puzzle is damaged, so it can’t be reshaped."
-  expect tab.texts(css(".shelf p")) == ["Joined in 2 to her 3", notice]
+  expect captions(tab) == ["Joined in 2 to her 3", notice]
   expect tab.count("Reshape") == 1
 
   design = paths(tab, first_shelf_drawing)
@@ -186,7 +188,7 @@ test "a shelf that can't be read at all says so, and is set aside when a new one
   tab.reload()
   expect tab.has_text(css(".shelf"), "can’t be read")
   tab.click("Keep")
-  expect tab.texts(css(".shelf p")) == ["Not joined yet"]
+  expect captions(tab) == ["Not joined yet"]
   expect tab.stored(:local, "ornaments.unread") == cut_short
 }
 
@@ -194,7 +196,7 @@ test "an ornament that was stored twice hides no others" {
   tab = open_tab("/")
   tab.store(:local, "ornaments", shelf_of(kept_ornaments[..1] + kept_ornaments[..2]))
   tab.click("Keep")
-  expect tab.texts(css(".shelf h3")) == [rug, "Amulet, one mirror", "Felt rug, half turn"]
+  expect titles(tab) == [rug, "Amulet, one mirror", "Felt rug, half turn"]
 }
 
 test "a helped ornament names Grandmother once it's joined, whoever won" {
@@ -204,7 +206,7 @@ test "a helped ornament names Grandmother once it's joined, whoever won" {
 
   tab = open_tab("/")
   tab.store(:local, "ornaments", shelf_of(helped[..4]))
-  expect tab.texts(css(".shelf p")) == [
+  expect captions(tab) == [
     "Joined in 2 to her 3, with Grandmother",
     "Joined in 4 to her 4, with Grandmother",
     "Joined in 4 to her 5, with Grandmother, then reshaped",

@@ -1,17 +1,15 @@
 import random
 import test_tabs { BrowserTab, css, open_blank_tab, open_tab }
-import ../playing { tally }
+import ../playing { bowing, is_in_view, slate, tally }
 import ../rules/frame { Frame }
 import ../rules/symmetry { Symmetry }
 
 with test_tabs
 
-const face = css(".face")
-
 test "the keys go on working after Undo has changed the frame" {
   tab = open_tab("/")
   tab.click("Amulet")
-  tab.focus(face)
+  tab.focus(slate)
   for key in ["ctrl+z", "up", "a"] { tab.press(key) }
   expect tally(tab) == "11 1 4"
 }
@@ -19,11 +17,11 @@ test "the keys go on working after Undo has changed the frame" {
 test "the slate keeps the focus through Redo, but doesn't take it from the Undo button" {
   tab = open_tab("/")
   tab.click("Amulet")
-  tab.focus(face)
+  tab.focus(slate)
   for key in ["ctrl+z", "ctrl+shift+z"] { tab.press(key) }
-  expect tab.texts(css("[aria-pressed=true]"))[0] == "Amulet" and tab.is_focused(face)
+  expect tab.texts(css("[aria-pressed=true]"))[0] == "Amulet" and tab.is_focused(slate)
   tab.click("Undo")
-  expect tally(tab) == "7 0 4" and not tab.is_focused(face)
+  expect tally(tab) == "7 0 4" and not tab.is_focused(slate)
 }
 
 test "Reshape brings the slate into view, and gives it the focus" {
@@ -32,9 +30,8 @@ test "Reshape brings the slate into view, and gives it the focus" {
   tab.resize(width, height)
   for button in ["Keep", "Corral"] { tab.click(button) }
   tab.press_in("Reshape", "enter")
-  expect tab.is_focused(face)
-  box = tab.bounding_box(face)
-  expect 0.0 <= box.y and box.y + box.height <= F64(height)
+  expect tab.is_focused(slate)
+  expect is_in_view(tab.bounding_box(slate), width, height)
   for key in ["up", "a"] { tab.press(key) }
   expect tally(tab) == "11 1 4"
 }
@@ -56,32 +53,31 @@ test "the slate hears the keys through Undo and Redo of every kind of change" {
   changes += Frame.all.map(it => Text(it.title)) + Symmetry.all.map(it => Text(it.title))
   rng.shuffle(edit changes)
   for button in changes {
-    for key in ["up", "a"] { tab.press_in(face, key) }
+    for key in ["up", "a"] { tab.press_in(slate, key) }
     tab.click(button)
   }
 
-  part = each(face, Text("Bow across"))
-  tab.press_in(face, "up")
+  part = each(slate, Text("Bow across"))
+  tab.press_in(slate, "up")
   for (button, key) in [("Undo", "ctrl+z"), ("Redo", "ctrl+shift+z")] {
     while tab.is_enabled(button) {
       tab.press_in(part, key)
-      expect hears_keys(tab) and (part != face or tab.is_focused(face))
+      expect hears_keys(tab) and (part != slate or tab.is_focused(slate))
     }
   }
 }
 
 // Taps the crossing, and scrolls the slate to the window's top.
 fn choose_and_scroll(tab: BrowserTab) {
-  tab.finger_down(css("#bowing"), 300.0, 260.0)
+  tab.finger_down(bowing, 300.0, 260.0)
   tab.finger_up()
-  tab.scroll_by(face, 0.0, tab.bounding_box(face).y.floor())
+  tab.scroll_by(slate, 0.0, tab.bounding_box(slate).y.floor())
 }
 
 // The browser scrolls by whole pixels, and the slate's top may be between two.
 fn is_all_in_view(tab: BrowserTab, width: Int, height: Int) -> Bool {
-  boxes = [face, "Bow across", "Bow down"].map(part => tab.bounding_box(part))
-  boxes.all(box => 0.0 <= box.x and box.x + box.width <= F64(width))
-    and boxes.all(box => 0.0 <= box.y.round() and box.y + box.height <= F64(height))
+  boxes = [slate, "Bow across", "Bow down"].map(part => tab.bounding_box(part))
+  boxes.all(box => is_in_view(box, width, height, cut_off_above: 0.49))
     and not tab.overflows_horizontally(css("html, .ledge"))
 }
 
@@ -94,10 +90,10 @@ test "the slate and its Bow buttons fit a phone that's held sideways" {
   tab.visit("/")
   choose_and_scroll(tab)
   expect is_all_in_view(tab, width, height)
-  expect tab.bounding_box(face).height >= F64(height) * 2.0 / 3.0
+  expect tab.bounding_box(slate).height >= F64(height) * 2.0 / 3.0
   tab.click("Bow across")
   expect tally(tab) == "11 1 4"
-  tab.scroll_by(face, 0.0, 200.0)
+  tab.scroll_by(slate, 0.0, 200.0)
   tab.click("Ask Grandmother")
   expect is_all_in_view(tab, width, height)
 }
@@ -108,13 +104,13 @@ test "in any window at least 320 high, the slate and its Bow buttons can be in v
   tab = open_blank_tab()
   if each(false, true) { tab.add_touch_screen() }
   tab.visit("/")
-  tab.press_in(face, "up")
+  tab.press_in(slate, "up")
   for width in [280, 480, 704, 705, 1088, 1089, 2000] {
     for height in [320, 440, 560, 680] {
       tab.resize(width, height)
-      (slate, button) = (tab.bounding_box(face), tab.bounding_box("Bow down"))
-      expect button.y + button.height - slate.y <= F64(height)
-      expect slate.height >= F64(min(width, height)) / 2.0
+      (face, button) = (tab.bounding_box(slate), tab.bounding_box("Bow down"))
+      expect button.y + button.height - face.y <= F64(height)
+      expect face.height >= F64(min(width, height)) / 2.0
       expect not tab.overflows_horizontally(css("html, .ledge"))
     }
   }
@@ -124,5 +120,5 @@ test "the slate keeps its size on an upright phone and a laptop" {
   tab = open_tab("/")
   (width, height, size) = each((390, 800, 362.0), (1280, 900, 574.0))
   tab.resize(width, height)
-  expect tab.bounding_box(face).width.round() == size
+  expect tab.bounding_box(slate).width.round() == size
 }

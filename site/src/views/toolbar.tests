@@ -1,4 +1,5 @@
 import test_tabs { css, open_blank_tab, open_tab }
+import ../playing { fits_across, is_in_view }
 
 with test_tabs
 
@@ -14,7 +15,7 @@ test "the toolbar takes at most two rows on a phone, in order, with no sideways 
   boxes = labels.map(label => tab.bounding_box(label))
   expect Set.of(boxes.map(box => box.y.to_int())).size <= 2
   expect boxes == boxes.sorted_by(box => (box.y.to_int() else 0, box.x.to_int() else 0))
-  expect boxes.all(box => 0.0 <= box.x and box.x + box.width <= 390.0)
+  expect boxes.all(box => fits_across(box, 390))
   expect not tab.overflows_horizontally(css("html"))
 }
 
@@ -22,11 +23,7 @@ test "the toolbar is all in view on a laptop" {
   tab = open_tab("/")
   height = each(800, 900)
   tab.resize(1280, height)
-  for label in labels {
-    box = tab.bounding_box(label)
-    expect 0.0 <= box.y and box.y + box.height <= F64(height)
-    expect 0.0 <= box.x and box.x + box.width <= 1280.0
-  }
+  for label in labels { expect is_in_view(tab.bounding_box(label), 1280, height) }
 }
 
 test "How to play explains Challenge her" {
