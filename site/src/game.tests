@@ -1,6 +1,6 @@
 import json
-import test_tabs { css, open_tab }
-import ./playing { lines_drawn, paths, slate, swipe, swipe_all, tally, winning_strokes }
+import test_tabs { BrowserTab, css, open_tab }
+import ./playing { lines_drawn, paths, session, slate, swipe, swipe_all, tally, winning_strokes }
 import ./rules/herd { is_one_line }
 import ./rules/knot { Knot }
 import ./rules/samples { across }
@@ -114,4 +114,39 @@ test "a tab that can't save its own round keeps no older one, and saves again wh
   other.click("New knot")
   tab.reload()
   expect paths(tab) == dealt
+}
+
+type SlateStep = bow | new_knot | undo | reload | reopen
+
+fn work_on(tab: BrowserTab) -> (Text, List<Text>) { (tally(tab), paths(tab)) }
+
+test "a slate changes only by what's done in its own tab" {
+  set_time_limit(120s)
+  var tabs = [open_tab("/"), open_tab("/")]
+
+  // Without sound, this can run in the simulated browser, which is quicker.
+  tabs[0].click("Mute")
+  var changed_last = work_on(tabs[0])
+  var expected = [changed_last, changed_last]
+  for (which, step) in session(SlateStep.all, each(0..4)) + [(0, :reload), (1, :reload)] {
+    tab = tabs[which]
+    match step {
+      :bow => for key in ["up", "a"] { tab.press_in(slate, key) }
+      :new_knot => tab.click("New knot")
+      :undo => tab.press("ctrl+z")
+      :reload => tab.reload()
+      :reopen => {
+        tab.close()
+        tabs[which] = open_tab("/")
+        expected[which] = changed_last
+      }
+    }
+
+    if step is :bow | :new_knot | :undo and work_on(tab) != expected[which] {
+      changed_last = work_on(tab)
+      expected[which] = changed_last
+    }
+
+    for i, other in tabs { expect work_on(other) == expected[i] }
+  }
 }

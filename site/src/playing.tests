@@ -1,5 +1,6 @@
 // Steps and questions that the page's tests share.
 import json
+import random
 import test_tabs { BoundingBox, BrowserTab, css, open_tab }
 import ./drawing/layout { Layout }
 import ./drawing/reading { count_woven_lines }
@@ -114,4 +115,12 @@ pub fn fits_across(box: BoundingBox, width: Int) -> Bool {
 // Whether a box is all inside a window of this size.
 pub fn is_in_view(box: BoundingBox, width: Int, height: Int, cut_off_above: F64 = 0.0) -> Bool {
   fits_across(box, width) and -cut_off_above <= box.y and box.y + box.height <= F64(height)
+}
+
+// Every kind of step, three times in each of two tabs, in a random order.
+pub fn session<T: Copy>(kinds: [T], seed: Int) -> List<(Int, T)> {
+  var steps = List<(Int, T)>(), rng = random.new(seed)
+  for which in [0, 0, 0, 1, 1, 1] { steps += kinds.map(kind => (which, kind)) }
+  rng.shuffle(edit steps)
+  steps
 }
