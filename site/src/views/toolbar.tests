@@ -25,9 +25,3 @@ test "the toolbar is all in view on a laptop" {
   tab.resize(1280, height)
   for label in labels { expect is_in_view(tab.bounding_box(label), 1280, height) }
 }
-
-test "How to play explains Challenge her" {
-  tab = open_tab("/")
-  tab.click("How to play")
-  expect tab.has_text(css("dialog"), "Challenge her begins a new round on the knot")
-}

@@ -1,4 +1,4 @@
-// Grandmother's pointing should never carry over into another round.
+// Which junction stays chosen. Grandmother's should never carry over into another round.
 import test_tabs { BrowserTab, css, open_tab }
 import ./playing { ask, choice, obey, open_tangle, round_in, slate, tally, tap, the_crossing }
 
