@@ -22,7 +22,7 @@ await withTab(async tab => {
     assert.equal(await tab.run(speechOnceDrawn), "Done! I did it in 50 strokes.")
     slowest = Math.max(slowest, await msWorked() - before)
     assert.equal(await tally(tab), "89 0 50")
-    await tab.run(() => document.querySelector("[aria-label=Undo]").click())
+    await click(tab, "Undo")
     await tab.run(speechOnceDrawn)
   }
 

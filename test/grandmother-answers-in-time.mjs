@@ -6,7 +6,7 @@ import { click, tally, withTab } from "./support/playing.mjs"
 
 // This runs in the browser.
 async function ask() {
-  document.querySelector(".grandmother button").click()
+  findButton("Ask Grandmother").click()
   while (!document.querySelector("#advice")) await new Promise(requestAnimationFrame)
   return document.querySelector("#advice").textContent
 }

@@ -1,8 +1,9 @@
 #!/usr/bin/env node
 // Measures the rings round the cousin's stroke in pictures of her slate, which a page test can't see.
 import assert from "node:assert/strict"
-import { readFile } from "node:fs/promises"
+import { measurePictures, photograph } from "./support/pictures.mjs"
 import { click, loadAfresh, resize, withTab } from "./support/playing.mjs"
+import { sampleRounds } from "./support/samples.mjs"
 
 // The next two functions run in the browser.
 
@@ -15,12 +16,8 @@ function placeOfHerSlate() {
 
 // For each ring, the share of its way round that's bold. That means at least three pixels thick, with
 // a contrast of 3 to 1 over the brightest chalk elsewhere on the slate.
-async function measureRings(base64, clip) {
-  const image = Object.assign(new Image(), { src: `data:image/png;base64,${base64}` })
-  await image.decode()
-  const pen = new OffscreenCanvas(image.width, image.height).getContext("2d")
-  pen.drawImage(image, 0, 0)
-  const { data } = pen.getImageData(0, 0, image.width, image.height)
+function measureRings([image], clip) {
+  const { data } = image
   const linear = value => value <= 10 ? value / 3294.6 : ((value / 255 + 0.055) / 1.055) ** 2.4
 
   // Contrast is the ratio of two of these.
@@ -54,27 +51,23 @@ async function measureRings(base64, clip) {
   })
 }
 
-const samples = new URL("../site/src/rules/kept/ornaments.jsonl", import.meta.url)
-const rounds = (await readFile(samples, "utf8")).trim().split("\n")
-
 await withTab(async tab => {
   // The rings have to do without the puffs and the race, which soon pass.
   await tab.send("Emulation.setEmulatedMedia", { features: [{ name: "prefers-reduced-motion", value: "reduce" }] })
 
   // The ring of a twin is dashed, and may lie partly under another.
   async function checkRings(what) {
-    const clip = { ...await tab.run(placeOfHerSlate), scale: 1 }
-    const rings = await tab.run(measureRings, (await tab.send("Page.captureScreenshot", { clip })).data, clip)
+    const clip = await tab.run(placeOfHerSlate)
+    const rings = await measurePictures(tab, [await photograph(tab, clip)], measureRings, clip)
     assert.equal(rings.filter(ring => !ring.isTwin).length, 1)
     for (const { isTwin, boldShare } of rings) {
       assert.ok(boldShare >= (isTwin ? 1 / 3 : 1), `Only ${Math.round(100 * boldShare)}% of a ring is bold in ${what}.`)
     }
   }
 
-  // These samples have every frame and every symmetry.
   for (const width of [1280, 390]) {
     await resize(tab, width, 2000)
-    for (const round of rounds) {
+    for (const round of sampleRounds) {
       const { frame, cousin_strokes } = JSON.parse(round)
       await loadAfresh(tab, { round })
       await click(tab, "Show me")

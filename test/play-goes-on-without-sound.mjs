@@ -1,7 +1,7 @@
 #!/usr/bin/env node
 // Makes the browser's sound throw, which a page test can't do, and plays on.
 import assert from "node:assert/strict"
-import { click, load, loadAfresh, swipe, tally, withTab } from "./support/playing.mjs"
+import { click, load, loadAfresh, roundIn, swipe, tally, withTab } from "./support/playing.mjs"
 
 // The next three functions run in the browser.
 
@@ -57,8 +57,6 @@ function listen() {
   return { hasThrown, isHeard }
 }
 
-const cousinStrokes = [[6, 3, "down"], [1, 2, "down"], [5, 6, "down"], [1, 4, "across"]]
-
 await withTab(async tab => {
   const breakOnly = part => tab.run(name => { sound.broken = name }, part)
 
@@ -67,8 +65,10 @@ await withTab(async tab => {
     await tab.run(rigSound)
   }
 
-  // There's no sound from the first note on.
   await begin()
+  const cousinStrokes = (await roundIn(tab)).cousin_strokes.map(({ at, direction }) => [at.x, at.y, direction])
+
+  // There's no sound from the first note on.
   await breakOnly("AudioContext")
   await swipe(tab, 0, -1, "across")
   assert.equal(await tally(tab), "11 1 4")

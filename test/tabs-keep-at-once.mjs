@@ -17,19 +17,19 @@ function shelf() {
 }
 
 // A timer would be too late.
-function pressAt(time, selector, label) {
-  const button = [...document.querySelectorAll(selector)].find(it => it.textContent.trim().startsWith(label))
+function pressAt(time, label, part) {
+  const button = findButton(label, part)
   while (Date.now() < time);
   button.click()
 }
 
-const keep = ["button", "Keep"]
-const putBack = [".toast button", "Put it back"]
-const rubOut = place => [`.shelf li:nth-child(${place + 1}) [aria-label="Rub out"]`, ""]
+const keep = ["Keep", ".toolbar"]
+const putBack = ["Put it back", ".toast"]
+const rubOut = place => ["Rub out", `.shelf li:nth-child(${place + 1})`]
 
 for (const gap of [0, 5, 20]) {
-  await withTab(async (first, chromium) => {
-    const tabs = [first, await chromium.openTab()]
+  await withTab(async (first, browser) => {
+    const tabs = [first, await browser.openTab()]
     for (const tab of tabs) {
       await tab.send("Emulation.setFocusEmulationEnabled", { enabled: true })
       await load(tab)

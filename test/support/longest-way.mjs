@@ -1,7 +1,7 @@
 // For timing the page on the knot that's furthest from one line. That's in the largest frame, with
 // the fewest twins, and a ring round every dot.
 import assert from "node:assert/strict"
-import { click, loadAfresh, tally } from "./playing.mjs"
+import { click, loadAfresh, roundIn, tally } from "./playing.mjs"
 
 // These leave a fence at each junction on one side of the mirror, after some idle strokes that make
 // the round a long one. Those that miss the knot are dropped as it's loaded.
@@ -20,7 +20,7 @@ function fencesFor({ start }) {
 export async function loadLongestWay(tab) {
   await loadAfresh(tab)
   for (const button of ["Roof ring", "One mirror"]) await click(tab, button)
-  const dealt = await tab.run(() => JSON.parse(sessionStorage["tab-round"]))
+  const dealt = await roundIn(tab)
   await loadAfresh(tab, { round: JSON.stringify({ ...dealt, strokes: fencesFor(dealt) }) })
   assert.match(await tally(tab), /^89 /)
 }

@@ -8,18 +8,45 @@ import { serveSite } from "./site.mjs"
 
 const address = await serveSite()
 
+// Calls `use` with a tab of a new browser, and with that browser.
 export async function withTab(use) {
   setTimeout(() => assert.fail("Chromium took too long."), 300_000).unref()
   const profile = await mkdtemp(join(tmpdir(), "camels-"))
-  const chromium = startChromium(profile)
+  let chromium = startChromium(profile)
+
+  const browser = {
+    download: start => chromium.download(start),
+
+    async openTab() {
+      const tab = await chromium.openTab()
+      await runAtEachLoad(tab, `window.findButton = ${findButton}`)
+      await resize(tab, 1280, 800)
+      return tab
+    },
+
+    // Its tabs are lost, and whatever had reached the disk is kept.
+    async crashAndRestart() {
+      await chromium.crash()
+      chromium = startChromium(profile)
+    },
+  }
+
   try {
-    const tab = await chromium.openTab()
-    await resize(tab, 1280, 800)
-    await use(tab, chromium)
+    await use(await browser.openTab(), browser)
   } finally {
     await chromium.stop()
     await rm(profile, { recursive: true, force: true, maxRetries: 5 })
   }
+}
+
+// Any code that runs in a tab can call this. It gives the first such button in a part of the page.
+function findButton(label, part = "body") {
+  return [...document.querySelectorAll(`${part} button`)].find(it => (it.ariaLabel ?? it.textContent.trim()) === label)
+}
+
+// The source runs before the page's own code.
+export function runAtEachLoad(tab, source) {
+  return tab.send("Page.addScriptToEvaluateOnNewDocument", { source })
 }
 
 export function resize(tab, width, height) {
@@ -33,9 +60,13 @@ export async function load(tab) {
   })
 }
 
+export function loadBlank(tab) {
+  return tab.visit(`${address}/blank.html`)
+}
+
 // Loads the page with nothing stored but these entries.
 export async function loadAfresh(tab, stored = {}) {
-  await tab.visit(`${address}/blank.html`)
+  await loadBlank(tab)
   await tab.run(entries => {
     sessionStorage.clear()
     localStorage.clear()
@@ -60,12 +91,15 @@ export async function swipe(tab, x, y, direction) {
 }
 
 export function click(tab, label) {
-  return tab.run(text => {
-    [...document.querySelectorAll("button")].find(it => it.textContent.trim() === text).click()
-  }, label)
+  return tab.run(text => findButton(text).click(), label)
 }
 
 // The lines, the player's strokes and the cousin's.
 export function tally(tab) {
   return tab.run(() => [...document.querySelectorAll(".tally dd")].map(it => it.textContent).join(" "))
+}
+
+// The round that's on the slate, as it's stored.
+export function roundIn(tab) {
+  return tab.run(() => JSON.parse(sessionStorage["tab-round"]))
 }
