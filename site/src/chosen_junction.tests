@@ -1,6 +1,9 @@
 // Which junction stays chosen. Grandmother's should never carry over into another round.
 import test_tabs { BrowserTab, css, open_tab }
-import ./playing { ask, choice, obey, open_tangle, round_in, slate, tally, tap, the_crossing }
+import ./playing {
+  advice, ask, choice, obey, open_tangle, round_in, slate, tally, tap, the_crossing,
+}
+import ./rules/lattice { Point }
 
 with test_tabs
 
@@ -38,6 +41,34 @@ test "a junction that you tapped stays chosen in another round" {
   tap(tab, the_crossing.at)
   tab.click("Undo")
   expect tab.count(css(".chosen")) == 1 and choice(tab).contains("row 6, column 7")
+}
+
+test "Escape drops her junction but not her words, and your next choice outlasts a new knot" {
+  tab = open_tab("/")
+  _ = ask(tab)
+  expect choice(tab).ends_with("row 1, column 2")
+  tab.press("escape")
+  expect advice(tab) == "Bow across here. 3 strokes to go."
+  expect choice(tab) == "" and tab.is_visible("Swipe across a crossing, or tap one.")
+  tab.press("up")
+  tab.click("New knot")
+  expect advice(tab) == "" and choice(tab).ends_with("row 6, column 7")
+}
+
+test "her junction stays chosen through Start over, since that's the same round" {
+  tab = open_tangle()
+  for button in ["Ask Grandmother", "Start over"] { tab.click(button) }
+  expect tally(tab) == "7 0 4" and advice(tab) == "" and choice(tab).ends_with("row 1, column 2")
+  tab.click("New knot")
+  expect has_no_choice(tab)
+}
+
+test "a tap on the bare slate leaves no junction chosen" {
+  tab = open_tab("/")
+  tap(tab, the_crossing.at)
+  expect choice(tab) == "Crossing in row 6, column 7"
+  tap(tab, Point { x: -7, y: -7 })
+  expect has_no_choice(tab)
 }
 
 type Meanwhile = nothing | obey | choose_another | wander_and_return | obey_and_choose_again

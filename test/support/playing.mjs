@@ -75,19 +75,21 @@ export async function loadAfresh(tab, stored = {}) {
   await load(tab)
 }
 
-// The junction is one of the felt rug's, whose slate is 15 units wide.
-export async function swipe(tab, x, y, direction) {
+// The junction is one of the felt rug's, whose slate is 15 units wide. `meanwhile` is called while the
+// mouse button is held.
+export async function swipe(tab, x, y, direction, { button = "left", meanwhile } = {}) {
   const box = await tab.run(() => document.querySelector("#bowing").getBoundingClientRect().toJSON())
   const [dx, dy] = direction === "across" ? [0.5, 0] : [0, 0.5]
-  for (const [type, side] of [["mousePressed", -1], ["mouseReleased", 1]]) {
-    await tab.send("Input.dispatchMouseEvent", {
-      type,
-      x: box.x + box.width * (0.5 + (x + side * dx) / 15),
-      y: box.y + box.height * (0.5 + (y + side * dy) / 15),
-      button: "left",
-      clickCount: 1,
-    })
-  }
+  const mouse = (type, side) => tab.send("Input.dispatchMouseEvent", {
+    type,
+    x: box.x + box.width * (0.5 + (x + side * dx) / 15),
+    y: box.y + box.height * (0.5 + (y + side * dy) / 15),
+    button,
+    clickCount: 1,
+  })
+  await mouse("mousePressed", -1)
+  await meanwhile?.()
+  await mouse("mouseReleased", 1)
 }
 
 export function click(tab, label) {

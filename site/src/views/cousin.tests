@@ -1,7 +1,7 @@
 import test_tabs { BrowserTab, css, open_tab }
 import ../playing {
   captions, junction_of, lines_drawn, paths, progress, speech, swipe, swipe_all, tally,
-  winning_strokes,
+  the_crossing, winning_strokes,
 }
 import ../rules/knot { Direction, Stroke }
 import ../rules/samples { across, down, first_win }
@@ -61,6 +61,35 @@ test "a new knot ends her showing, even if she needs fewer strokes for it" {
   tab.click("Amulet")
   expect speech(tab) == "Done! I did it in three strokes."
   expect lines_drawn(tab, cousin_drawing, :amulet) == 1
+}
+
+test "she goes on showing while her strokes are the same, until she's challenged" {
+  tab = open_tab("/")
+  for button in ["Keep", "Show me", "Next"] { tab.click(button) }
+  expect progress(tab) == "1 of 4, down"
+  swipe(tab, the_crossing)
+  tab.click("Reshape")
+  expect tally(tab) == "7 0 4" and progress(tab) == "1 of 4, down"
+  tab.click("Undo")
+  expect tally(tab) == "11 1 4" and progress(tab) == "1 of 4, down"
+  tab.click("Challenge her")
+  expect tally(tab) == "11 0 5" and progress(tab) == "" and tab.is_visible("Show me")
+}
+
+test "Undo and Redo end her showing when they bring other strokes, and don't take it up again" {
+  tab = open_tab("/")
+  tab.click("Amulet")
+  for way in ["Undo", "Redo"] {
+    for button in ["Show me", "Next", way] { tab.click(button) }
+    expect progress(tab) == "" and tab.is_visible("Show me")
+  }
+}
+
+test "she breaks off her showing to give her verdict" {
+  tab = open_tab("/")
+  for button in ["Show me", "Next"] { tab.click(button) }
+  swipe_all(tab, winning_strokes)
+  expect progress(tab) == "" and speech(tab).starts_with("You took three, and I took four?")
 }
 
 test "an old ornament keeps its drawing, its caption and the order of her strokes" {

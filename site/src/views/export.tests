@@ -111,6 +111,14 @@ test "an ornament's export is its own drawing, even after it has moved along the
   }
 }
 
+test "a file is named for the frame and symmetry of what's exported" {
+  tab = open_tab("/")
+  for button in ["Roof ring", "Two mirrors", "Keep", "Amulet", "Half turn"] { tab.click(button) }
+  for button in ["Export this ornament", "Export SVG"] { tab.click(button) }
+  expect tab.downloads().map(file => file.name)
+    == ["camel-knot-roof-mirrors.svg", "camel-knot-amulet-half-turn.svg"]
+}
+
 test "the export needs nothing from the page" {
   tab = open_tab("/")
   tab.click("Export SVG")

@@ -3,7 +3,8 @@ import json { Json, RawJson }
 import random
 import test_tabs { BrowserTab, TabStorageArea, css, in_row, open_tab, wait }
 import ../playing {
-  captions, paths, round_in, session, shelf_of, swipe, swipe_all, tally, titles, winning_strokes,
+  ask, captions, paths, round_in, session, shelf_of, swipe, swipe_all, tally, titles,
+  winning_strokes,
 }
 import ../rules/samples { kept_ornaments }
 
@@ -36,6 +37,28 @@ test "an ornament is kept once, outlasts a reload, and can be exported or reshap
   tab.click("Keep")
   expect captions(tab)[0] == "Joined in 3 to her 4, then reshaped"
   expect paths(tab, first_shelf_drawing + 2) == finished
+}
+
+test "Reshape of the round on the slate is no step, but asking makes it another ornament" {
+  tab = open_tab("/")
+  for button in ["Keep", "Reshape"] { tab.click(button) }
+  expect tab.is_disabled("Undo") and tab.is_disabled("Kept")
+  _ = ask(tab)
+  expect tab.is_enabled("Keep")
+  tab.click("Keep")
+  expect titles(tab) == [rug, rug] and captions(tab) == ["Not joined yet", "Not joined yet"]
+}
+
+test "the only ornament can be rubbed out, put back and rubbed out for good" {
+  none_yet = "None yet. When you like what’s on your slate, press Keep."
+  tab = open_tab("/")
+  for button in ["Keep", "Rub out"] { tab.click(button) }
+  expect captions(tab) == [none_yet] and tab.is_enabled("Keep")
+  tab.click("Put it back")
+  expect titles(tab) == [rug] and tab.is_disabled("Kept")
+  tab.click("Rub out")
+  tab.reload()
+  expect captions(tab) == [none_yet] and titles(tab).is_empty()
 }
 
 test "a double click rubs out just one ornament, which can be put back in its place" {
