@@ -56,10 +56,10 @@ The proofs are about the game's rules, and these gaps apply to them all:
 - *Checked at run time:* that holds because each puzzle is checked when it's dealt, made for a challenge or loaded. The check is proved to refuse no sound puzzle.
 - *Only tested:* her boasts, and the strokes that her slate shows. The number in her "Grandmother can do it in three" is that of the shorter way, which isn't proved to be the shortest.
 
-**Her spare stroke has no fixed place, and she never calls it needless.**
+**Her wasted stroke has no fixed place, and she never calls it needless.**
 - *Proved:* before her last stroke, what she says of one depends only on the counts of lines before and after it.
 - *Only tested:* the words themselves, and the place. Over 60 deals in each frame and symmetry, leaving out the stroke at any one place in her list, counted from either end, wins at most 45. The same goes for 60 challenges on each of three knots, counting from the start. A stored round keeps her strokes in their order.
-- *Not hidden:* the counts can still be a clue. With One mirror, a stroke that she needs nearly always lowers the count, so her first "Trust me" is the spare one in about 19 deals of 20. In the other symmetries, it is in about half. And if you challenge her one stroke from the end, she takes two, so the spare one can only be her first.
+- *Not hidden:* the counts can still be a clue. With One mirror, a stroke that she needs nearly always lowers the count, so her first "Trust me" is the wasted one in about 19 deals of 20. In the other symmetries, it is in about half. And if you challenge her one stroke from the end, she takes two, so the wasted one can only be her first.
 
 **Dealing a knot ends.**
 - *Proved:* a deal ends, after trying at most 40 knots. The one that it gives has the frame and symmetry that were asked for, has the mother and the calf on different lines, and looks different from the knot that it's told to replace.
@@ -72,7 +72,7 @@ The proofs are about the game's rules, and these gaps apply to them all:
 **Following Grandmother makes one line, within the number of strokes that she said.**
 - *Proved:* whenever she answers, her stroke lands on the knot, and obeying her that many times makes one line. Make her stroke and ask again, and her number is lower by one. She declines only when the knot is one line, and she knows whether her stroke lowers the count.
 - *Checked at run time:* that holds because she plays her whole way through each time that she's asked.
-- *Only tested:* that she finds a way from every knot, and that none is shorter. The top of rules/advice.stet says why both hold. Tests compare her with a search of one and two strokes, and with the cousin's score. After 60 random strokes her number averages at most 10, and is highest in Roof ring with One mirror, at about 8.
+- *Only tested:* that she finds a way from every knot, and that none is shorter. The top of rules/way.stet says why both hold. Tests compare her with a search of one and two strokes, and with the cousin's score. After 60 random strokes her number averages at most 10, and is highest in Roof ring with One mirror, at about 8.
 - *Also only tested:* her words, her pointer, that her choice never carries over into another round, and that a restored round gets the same advice. A script times her along the longest way, which has 49 strokes.
 
 **Asking changes no knot, score, export or ornament, and a helped round never passes for an unhelped one.**

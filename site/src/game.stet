@@ -57,7 +57,7 @@ pub live can_challenge = not @round.strokes.is_empty() and @line_count > 1
 pub live warmth = mood.warmth(@round.puzzle.start, @knot)
 
 pub live news = if @fresh_stroke is none {
-  mood.advice(@knot)
+  mood.outlook(@knot)
 } else {
   mood.report(@round.knot_before_last_stroke(), @knot)
 }

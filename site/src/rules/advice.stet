@@ -1,9 +1,7 @@
 // Grandmother's way from any knot to one line.
 //
-// Fold a knot by its symmetry, and each family of twin lines becomes a single line. A stroke then
-// rejoins just one junction, so at best it mends one gap across a mirror or merges two families.
-// A knot is one line when it has no such gap and one family. Each of her strokes does one of those
-// two jobs, gaps first, and so no way is shorter than hers.
+// Each of her strokes mends a gap across a mirror or, once there are none, merges two families of
+// twin lines. way.stet says why no way is shorter than one like that.
 import ./herd { Herd, is_one_line }
 import ./knot { Direction, Knot, Stroke }
 import ./lattice { Point }
@@ -26,7 +24,7 @@ pub fn Advice.on(knot: Knot) -> Advice? {
 
   if is_one_line(knot) { return none }
   stroke = next_stroke(knot)
-  lowers_lines = lines_after(knot, stroke) < Herd.of(knot).line_count()
+  lowers_lines = lines_if_bowed(knot, stroke) < Herd.of(knot).line_count()
   Advice { stroke, to_go: strokes_to_go(knot), lowers_lines }
 }
 
@@ -35,7 +33,7 @@ pub fn Advice.words(self) -> Text {
   "Bow {@stroke.direction.name} here. {@to_go.with_noun("stroke", "strokes")} to go.{warning}"
 }
 
-// She plays her way out before she gives a number, so it doesn't rest on the argument above.
+// She plays her way out before she gives a number, so it doesn't rest on that argument.
 fn strokes_to_go(take knot: Knot) -> Int {
   claim leads_to_one_line(old knot, result)
 
@@ -53,7 +51,7 @@ fn next_stroke(knot: Knot) -> Stroke {
     else panic("a knot of several lines has a gap across a mirror, or two families")
 
   (across, down) = (Stroke { at, direction: :across }, Stroke { at, direction: :down })
-  if lines_after(knot, down) < lines_after(knot, across) { down } else { across }
+  if lines_if_bowed(knot, down) < lines_if_bowed(knot, across) { down } else { across }
 }
 
 fn where_families_meet(knot: Knot) -> Point? {
@@ -66,7 +64,7 @@ fn where_families_meet(knot: Knot) -> Point? {
   knot.frame.junctions().first_where(at => families_at[at].size > 1)
 }
 
-fn lines_after(knot: Knot, stroke: Stroke) -> Int { Herd.of(knot.bowed(stroke)).line_count() }
+fn lines_if_bowed(knot: Knot, stroke: Stroke) -> Int { Herd.of(knot.bowed(stroke)).line_count() }
 
 // Making her stroke this many times gives one line, and no sooner.
 spec fn leads_to_one_line(knot: Knot, to_go: Int) -> Bool {

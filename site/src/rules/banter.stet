@@ -48,14 +48,14 @@ pub fn commentary(puzzle: Puzzle, strokes_shown: Int) -> Text {
 // if they begin with as many lines and leave as many, whether or not she needed them.
 pub proof fn only_the_counts_matter(puzzle: Puzzle, shown: Int, other: Puzzle, other_shown: Int) {
   require 0 < shown < puzzle.cousin_score() and 0 < other_shown < other.cousin_score()
-  require lines_after(puzzle, shown - 1) == lines_after(other, other_shown - 1)
-  require lines_after(puzzle, shown) == lines_after(other, other_shown)
+  require lines_on_her_slate(puzzle, shown - 1) == lines_on_her_slate(other, other_shown - 1)
+  require lines_on_her_slate(puzzle, shown) == lines_on_her_slate(other, other_shown)
   claim if commentary(puzzle, shown) returns words {
     if commentary(other, other_shown) returns other_words { words == other_words }
   }
 }
 
-spec fn lines_after(puzzle: Puzzle, strokes_shown: Int) -> Int {
+spec fn lines_on_her_slate(puzzle: Puzzle, strokes_shown: Int) -> Int {
   require 0 <= strokes_shown <= puzzle.cousin_score()
 
   Herd.of(puzzle.cousin_slate(strokes_shown)).line_count()

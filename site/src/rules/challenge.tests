@@ -16,11 +16,11 @@ fn check_her_go(knot: Knot, seed: Int) {
 
   puzzle = puzzle_on(knot, seed) else panic("she takes any knot of several lines")
   expect puzzle.start == knot and puzzle.cousin_score() == advice.to_go + 1
-  expect not spare_places(puzzle).is_empty()
+  expect not wasted_places(puzzle).is_empty()
 }
 
 // The places in her list that can be skipped to win.
-fn spare_places(puzzle: Puzzle) -> List<Int> {
+fn wasted_places(puzzle: Puzzle) -> List<Int> {
   hers = puzzle.cousin_strokes
   List
     .filled_by(hers.size, place => place)
@@ -57,7 +57,7 @@ test "she takes a plain plait, and a ring round every dot, where no first stroke
   for knot in [plait, ringed(plait)] { check_her_go(knot, 0) }
 }
 
-test "she bows a junction twice where no other will do for her spare stroke" {
+test "she bows a junction twice where no other will do for her wasted stroke" {
   knot = Knot(:amulet, :mirrors)
     .after([down(1, 0), down(3, 0), across(0, 1), across(4, 1), down(1, 2)])
     .after([across(3, 2), across(0, 3), across(2, 3), across(1, 4), across(3, 4)])
@@ -69,7 +69,8 @@ test "she bows a junction twice where no other will do for her spare stroke" {
 // Her argument that there's a stroke to waste needs this.
 expect Frame.all.all(frame => frame.dots().size % 4 == 1)
 
-// These have two or more to go. With one, she has two strokes, and the spare can't be the last.
+// These have two or more to go. With one, she has two strokes, and the wasted one can't be the
+// last.
 test "no place in her list can be skipped to win over three challenges in four" {
   set_time_limit(120s)
   (frame, symmetry) = (each(Frame.all), each(Symmetry.all))
@@ -78,7 +79,7 @@ test "no place in her list can be skipped to win over three challenges in four" 
   var wins = Map<Int, Int>()
   for seed in 0..60 {
     puzzle = puzzle_on(knot, seed) else panic("it has several lines")
-    for place in spare_places(puzzle) { wins.get_or_insert(place, 0) += 1 }
+    for place in wasted_places(puzzle) { wins.get_or_insert(place, 0) += 1 }
   }
 
   expect wins.size >= 2 and wins.all((_, count) => count <= 45)

@@ -2,19 +2,20 @@
 import random { Rng }
 import ./frame { Frame }
 import ./herd { Herd, calf_step, work_left }
-import ./knot { Knot, Stroke }
+import ./knot { Knot }
 import ./puzzle { Puzzle }
 import ./sketch { looks_the_part, sketch }
 import ./symmetry { Symmetry }
+import ./way { find_stroke, shortest_way }
 
 // In every frame and symmetry, a third or more of the sketches make a puzzle. So about one deal in
 // ten thousand, at worst, uses up its tries.
 const usual_tries = 20
 
 // A test shows that this seed finds two puzzles for every frame and symmetry, so one is always new.
-const spare_seed = 0
+const fallback_seed = 0
 
-// The same arguments always give the same puzzle. If a seed has no luck, the player gets a spare.
+// The same arguments always give the same puzzle. If a seed has no luck, the fallback seed is used.
 pub fn deal(
   frame: Frame,
   symmetry: Symmetry,
@@ -35,8 +36,8 @@ pub fn deal(
   }
 
   search(frame, symmetry, seed, tries, previous)
-    else search(frame, symmetry, spare_seed, usual_tries, previous)
-    else panic("the spare seed finds a puzzle")
+    else search(frame, symmetry, fallback_seed, usual_tries, previous)
+    else panic("the fallback seed finds a puzzle")
 }
 
 fn search(frame: Frame, symmetry: Symmetry, seed: Int, tries: Size, previous: Knot?) -> Puzzle? {
@@ -62,36 +63,16 @@ fn are_apart(knot: Knot) -> Bool {
 
 fn puzzle_from(start: Knot, edit rng: Rng) -> Puzzle? {
   if not are_apart(start) or not looks_the_part(start) { return none }
-  shortcut = try finish(start, [], edit rng)
+  shortcut = try shortest_way(start, [], edit rng)
 
-  // The cousin is quick but vain, and spends a stroke on looks alone.
+  // The cousin is quick but vain, and wastes a stroke on looks alone.
   at_first = work_left(start)
-  flourish = try find_stroke(start, [], edit rng, work => work == at_first)
-  var cousin_strokes = try finish(start, [flourish], edit rng)
+  wasted = try find_stroke(start, [], edit rng, work => work == at_first)
+  var cousin_strokes = try shortest_way(start, [wasted], edit rng)
   if cousin_strokes.size != shortcut.size + 1 { return none }
 
   // The player has to find that stroke. It can be anywhere but last, when she'd already be done.
-  spare = cousin_strokes.remove(0)
-  cousin_strokes.insert(rng.below(cousin_strokes.size), spare)
+  _ = cousin_strokes.remove(0)
+  cousin_strokes.insert(rng.below(cousin_strokes.size), wasted)
   Puzzle.checked(start, cousin_strokes, shortcut)
-}
-
-// Adds strokes that each leave less work, until there's none. Gives none if it gets stuck.
-pub fn finish(start: Knot, opening: [Stroke], edit rng: Rng) -> List<Stroke>? {
-  var strokes: List<Stroke> = opening
-  for _ in 0..=work_left(start.after(opening)) {
-    so_far = work_left(start.after(strokes))
-    if so_far == 0 { return strokes }
-    strokes.push(try find_stroke(start, strokes, edit rng, work => work < so_far))
-  }
-
-  none
-}
-
-// A stroke to follow those already made, at a fresh junction, that leaves a wanted amount of work.
-fn find_stroke(start: Knot, made: [Stroke], edit rng: Rng, is_wanted: fn(Int) -> Bool) -> Stroke? {
-  knot = start.after(made)
-  var choices = knot.strokes().filter(stroke => not made.any(other => other.at == stroke.at))
-  rng.shuffle(edit choices)
-  choices.first_where(stroke => is_wanted(work_left(knot.after([stroke]))))
 }

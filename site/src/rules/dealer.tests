@@ -1,3 +1,4 @@
+import ./knot { Stroke }
 import ./round { Round, Verdict }
 import ./samples { across, down }
 
@@ -18,15 +19,15 @@ test "every frame and symmetry deals the knot that the story tells of" {
   }
 }
 
-test "a search that runs out of tries falls back on the spare puzzle, or on a second" {
+test "a search that runs out of tries gives the fallback puzzle, or on a second" {
   set_time_limit(120s)
   (frame, symmetry) = (each(Frame.all), each(Symmetry.all))
-  spare = deal(frame, symmetry, 5, tries: 0)
-  expect spare == search(frame, symmetry, spare_seed, usual_tries, none)
-  expect deal(frame, symmetry, 5, previous: spare.start, tries: 0).start != spare.start
+  fallback = deal(frame, symmetry, 5, tries: 0)
+  expect fallback == search(frame, symmetry, fallback_seed, usual_tries, none)
+  expect deal(frame, symmetry, 5, previous: fallback.start, tries: 0).start != fallback.start
 }
 
-// Otherwise a player would wait out all the tries, and keep getting the spare puzzle.
+// Otherwise a player would wait out all the tries, and keep getting the fallback puzzle.
 test "no frame and symmetry is rarely solved, or keeps giving the same knot" {
   set_time_limit(120s)
   (frame, symmetry) = (each(Frame.all), each(Symmetry.all))

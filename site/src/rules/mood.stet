@@ -16,7 +16,7 @@ fn distance(knot: Knot) -> F64 {
 const nursing = "One unbroken line. She stands still, and the calf nurses."
 
 // How things stand, and what to try.
-pub fn advice(knot: Knot) -> Str {
+pub fn outlook(knot: Knot) -> Str {
   herd = Herd.of(knot)
   if herd.line_count() == 1 { return nursing }
   if herd.calf is none {
