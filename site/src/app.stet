@@ -51,7 +51,8 @@ view Page() {
       <Toolbar/>
     </section>
     <aside>
-      <Cousin key={(game.round.puzzle.cousin_strokes, game.challenges_made)} round={game.round}/>
+      // With other strokes she's drawn afresh, so the focus doesn't stay on what was Next.
+      <Cousin key={game.round.puzzle.cousin_strokes} round={game.round}/>
       <Choices/>
     </aside>
     <section class="shelf"><Shelf/></section>

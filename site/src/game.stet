@@ -1,4 +1,4 @@
-// The round that's on the slate, and all that can change it.
+// The round that's on the slate, all that can change it, and the junction that's chosen in it.
 import storage
 import extra/undo { History }
 import ./fiddle
@@ -9,10 +9,12 @@ import ./rules/dealer { deal }
 import ./rules/frame { Frame }
 import ./rules/herd { Herd }
 import ./rules/knot { Stroke }
+import ./rules/lattice { Point }
 import ./rules/mood
 import ./rules/round { Round }
 import ./rules/saved { SavedRound }
 import ./rules/symmetry { Symmetry }
+import ./showing
 
 // Everyone starts on the same knot, which was picked for its looks.
 const first_round = SavedRound.of(Round(deal(:rug, :quarter_turn, seed: 12)))
@@ -45,12 +47,12 @@ pub var fresh_stroke: Stroke? = none
 // What Grandmother said, if she has been asked since the slate last changed.
 pub var given_advice: Advice? = none
 
-// The views can't tell a challenge by the round, since the cousin's strokes may come out the same.
-pub var challenges_made = 0
+// The junction that the Bow buttons and keys act on, and whether Grandmother chose it.
+data Choice { at: Point, is_hers: Bool }
 
-// This goes up whenever another round comes onto the slate, even one that has been there before.
-pub var rounds_shown = 0
+var choice: Choice? = none
 
+pub live chosen = @choice?.at
 pub live knot = @round.knot()
 pub live line_count = Herd.of(@knot).line_count()
 pub live can_challenge = not @round.strokes.is_empty() and @line_count > 1
@@ -62,6 +64,12 @@ pub live news = if @fresh_stroke is none {
   mood.report(@round.knot_before_last_stroke(), @knot)
 }
 
+// While Grandmother points at a junction, it's her choice however it's chosen.
+pub fn choose(junction: Point?) {
+  pointed_at = @given_advice?.stroke.at
+  @choice = junction.map(at => Choice { at, is_hers: at == pointed_at })
+}
+
 pub fn bow(stroke: Stroke) {
   @history.change(edit @attempt, it => it.round.bow(stroke))
   changed(by: stroke)
@@ -70,6 +78,7 @@ pub fn bow(stroke: Stroke) {
 
 pub fn ask_grandmother() {
   @given_advice = Advice.on(@knot)
+  if @given_advice is some(advice) { choose(advice.stroke.at) }
   @attempt.round.ask_for_help()
   if @round.score is none { save() }
 }
@@ -82,7 +91,9 @@ pub fn deal_new(frame: Frame, symmetry: Symmetry) {
 pub fn challenge_cousin() {
   puzzle = puzzle_on(@knot, Random.below(seed_count)) else return
   put_on_slate(Round(puzzle))
-  @challenges_made += 1
+
+  // She has had a new go, even if its strokes came out the same.
+  showing.stop()
 }
 
 pub fn start_over() {
@@ -91,8 +102,9 @@ pub fn start_over() {
 }
 
 pub fn put_on_slate(other: Round) {
+  left = @round
   @history.change(edit @attempt, it => it.swap_for(other))
-  @rounds_shown += 1
+  another_round_came(left)
   changed()
 }
 
@@ -108,8 +120,18 @@ pub fn redo() {
 
 fn came_from(left: Attempt) {
   @attempt.carry_help(left)
-  if @attempt.number != left.number { @rounds_shown += 1 }
+  if @attempt.number != left.number { another_round_came(left.round) }
   changed()
+}
+
+// This is all that a change of round puts an end to. Reshape counts as one even when its round is
+// just like the last.
+fn another_round_came(left: Round) {
+  // The new round may be unhelped, and another frame may not have the junction at all.
+  has_other_frame = @round.puzzle.start.frame != left.puzzle.start.frame
+  if @choice?.is_hers == true or has_other_frame { choose(none) }
+
+  if @round.puzzle.cousin_strokes != left.puzzle.cousin_strokes { showing.stop() }
 }
 
 fn changed(by: Stroke? = none) {

@@ -3,7 +3,8 @@
 // that.
 import ./round { Round }
 
-// `number` goes up with each round that's dealt, made by a challenge or taken from the shelf.
+// Steps of one round share a `number`. It goes up with each round that's dealt, made by a challenge
+// or taken from the shelf, and Undo takes it back.
 pub data Attempt { round: Round, number: Int = 0 }
 
 // A round that's just like the present one changes nothing, and so isn't a step for Undo.

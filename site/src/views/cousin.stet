@@ -3,14 +3,13 @@ import icons { Icon }
 import ../drawing/layout { slate_size }
 import ../rules/banter
 import ../rules/round { Round }
+import ../showing
 import ./chalk_drawing { ChalkDrawing, cousin_drawing }
 import ./effects { Puffs, Race }
 import ./spotlight { Spotlight }
 
 pub view Cousin(round: Round) {
-  // How many strokes she has shown. While it's none, her slate has her finished knot.
-  var shown: Int? = none
-
+  live shown = showing.strokes_shown
   live score = round.puzzle.cousin_score()
   live knot = round.puzzle.cousin_slate(@shown else @score)
   live speech =
@@ -20,15 +19,7 @@ pub view Cousin(round: Round) {
   task look_up {
     restart on round.score
 
-    if round.score is not none { @shown = none }
-  }
-
-  fn go_on() {
-    @shown = if @shown == @score { none } else { (@shown else -1) + 1 }
-  }
-
-  fn go_back() {
-    @shown = if @shown == 0 { none } else { @shown.map(count => count - 1) }
+    if round.score is not none { showing.stop() }
   }
 
   <section aria-label="Your cousin">
@@ -55,7 +46,7 @@ pub view Cousin(round: Round) {
       </div>
       <div class="ledge">
         if @shown is some(count) {
-          <button class="small icon" aria-label="Back" on.click={go_back()}>
+          <button class="small icon" aria-label="Back" on.click={showing.go_back()}>
             <Icon name={icons.chevron_left}/>
           </button>
           <span id="progress">
@@ -65,7 +56,7 @@ pub view Cousin(round: Round) {
         } else {
           <span>"Your cousin’s slate"</span>
         }
-        <button class="small" on.click={go_on()}>
+        <button class="small" on.click={showing.go_on(@score)}>
           if @shown is none { "Show me" } else if @shown == @score { "Thanks" } else { "Next" }
         </button>
       </div>

@@ -60,18 +60,10 @@ fn in_latin(event: KeyEvent) -> KeyEvent {
 pub view Slate() {
   var grip: Grip? = none
   var hovered: Point? = none
-  var chosen: Point? = none
-  var is_her_choice = false
   var listener = shortcuts.Listener()
 
   live aimed = @grip?.swipe.stroke(game.knot.frame)
-  live is_aiming = @grip is not none or @hovered is not none or @chosen is not none
-
-  // While Grandmother points at a junction, it's her choice however it's chosen.
-  fn choose(at: Point?) {
-    @chosen = at
-    @is_her_choice = at == game.given_advice?.stroke.at
-  }
+  live is_aiming = @grip is not none or @hovered is not none or game.chosen is not none
 
   fn press(event: PointerEvent) {
     is_taken = @grip is some(held) and held.pointer != event.id
@@ -94,46 +86,40 @@ pub view Slate() {
     if held.has_slipped(event) { return }
     swipe = Swipe { ..held.swipe, to: spot_of(event) }
     @hovered = none
-    choose(if swipe.is_tap() { junction_under(game.knot.frame, swipe.to) } else { none })
+    game.choose(if swipe.is_tap() { junction_under(game.knot.frame, swipe.to) } else { none })
     if swipe.stroke(game.knot.frame) is some(stroke) { game.bow(stroke) }
   }
 
   fn bow_chosen(direction: Direction) {
-    if @chosen is some(at) { game.bow(Stroke { at, direction }) }
+    if game.chosen is some(at) { game.bow(Stroke { at, direction }) }
   }
 
   fn ask() {
     game.ask_grandmother()
-    advice = game.given_advice else return
-    choose(advice.stroke.at)
-    Window.focus("slate")
+    if game.given_advice is not none { Window.focus("slate") }
   }
 
   fn press_key(event: KeyEvent) {
     command = @listener.press(in_latin(event), slate_keys) else return
     match command {
       :move(dx, dy) => {
-        choose(@chosen.map(at => neighbor(game.knot.frame, at, dx, dy)) else first_choice)
+        game.choose(game.chosen.map(at => neighbor(game.knot.frame, at, dx, dy)) else first_choice)
       }
       :bow(direction) => if not event.repeat { bow_chosen(direction) }
       :ask => if not event.repeat { ask() }
-      :let_go => (@grip, @chosen) = (none, none)
+      :let_go => {
+        @grip = none
+        game.choose(none)
+      }
     }
   }
 
-  // A junction that was chosen in one frame may not be in the next. A `key` on this view would also
-  // forget it, but would take the focus away.
+  // A junction that was aimed at in one frame may not be in the next. A `key` on this view would
+  // also forget it, but would take the focus away.
   task start_afresh {
     restart on game.knot.frame
 
-    (@grip, @hovered, @chosen) = (none, none, none)
-  }
-
-  // Another round may be unhelped, so the rings can't stay where Grandmother put them.
-  task drop_her_choice {
-    restart on game.rounds_shown
-
-    if @is_her_choice { @chosen = none }
+    (@grip, @hovered) = (none, none)
   }
 
   // A button that's let go in another window is never reported.
@@ -196,14 +182,14 @@ pub view Slate() {
           <Bow swipe={held.swipe}/>
         } else {
           if @hovered is some(at) { <g class="hovered"><Rings knot={game.knot} at={at}/></g> }
-          if @chosen is some(at) and at != game.given_advice?.stroke.at {
+          if game.chosen is some(at) and at != game.given_advice?.stroke.at {
             <g class="chosen"><Rings knot={game.knot} at={at}/></g>
           }
         }
       </svg>
     </div>
     <div class="ledge">
-      if @chosen is none {
+      if game.chosen is none {
         <p>"Swipe across a crossing, or tap one."</p>
       } else {
         <button on.click={bow_chosen(:across)}>
@@ -213,7 +199,7 @@ pub view Slate() {
       }
     </div>
     <p id="choice" class="sr-only" aria-live="polite">
-      if @chosen is some(at) {
+      if game.chosen is some(at) {
         "{describe(game.knot.join_at(at))} in {row_and_column(game.knot.frame, at)}"
       }
     </p>
