@@ -8,9 +8,11 @@ import ./game
 import ./views/camels { Camels }
 import ./views/choices { Choices }
 import ./views/cousin { Cousin }
+import ./views/grandmother { Grandmother }
 import ./views/help { Help }
 import ./views/shelf { Shelf }
-import ./views/slate { Slate, slate_keys }
+import ./views/slate { Slate }
+import ./views/slate_keys { slate_keys }
 import ./views/toolbar { Toolbar }
 
 type PageKey = undo | redo
@@ -48,6 +50,7 @@ view Page() {
     </section>
     <section id="work" aria-label="Your work">
       <Slate/>
+      <Grandmother/>
       <Toolbar/>
     </section>
     <aside>

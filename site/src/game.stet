@@ -8,7 +8,7 @@ import ./rules/challenge { puzzle_on }
 import ./rules/dealer { deal }
 import ./rules/frame { Frame }
 import ./rules/herd { Herd }
-import ./rules/knot { Stroke }
+import ./rules/knot { Direction, Stroke }
 import ./rules/lattice { Point }
 import ./rules/mood
 import ./rules/round { Round }
@@ -74,6 +74,10 @@ pub fn bow(stroke: Stroke) {
   @history.change(edit @attempt, it => it.round.bow(stroke))
   changed(by: stroke)
   fiddle.play(@warmth)
+}
+
+pub fn bow_chosen(direction: Direction) {
+  if @chosen is some(at) { bow(Stroke { at, direction }) }
 }
 
 pub fn ask_grandmother() {

@@ -1,15 +1,23 @@
 // Grandmother's place under the slate, which has room for her whether or not she's there.
-import ../rules/advice { Advice }
-import ../rules/frame { Frame }
+import ../game
 import ./guides { row_and_column }
 
-pub view Grandmother(advice: Advice?, frame: Frame, can_ask: Bool, on.ask) {
+// With the focus on the slate, a key can make her stroke.
+pub fn ask_and_focus_slate() {
+  game.ask_grandmother()
+  if game.given_advice is not none { Window.focus("slate") }
+}
+
+pub view Grandmother() {
   <div class="grandmother">
-    <button disabled={not can_ask} on.click={on.ask()}>"Ask Grandmother"</button>
+    <button disabled={game.line_count == 1} on.click={ask_and_focus_slate()}>
+      "Ask Grandmother"
+    </button>
     <div id="grandmother" role="status">
-      if advice is some(given) {
+      if game.given_advice is some(given) {
+        place = row_and_column(game.knot.frame, given.stroke.at)
         <Portrait/>
-        <p class="sr-only">"Grandmother points at {row_and_column(frame, given.stroke.at)}. "</p>
+        <p class="sr-only">"Grandmother points at {place}. "</p>
         <p id="advice">{given.words()}</p>
       }
     </div>
