@@ -1,34 +1,38 @@
-// The ornaments that the player has kept, which every tab shares.
+// Stores the ornaments that the player has kept, which every tab shares. rules/shelf.stet decides
+// what to store.
 import page
 import storage
 import widgets/toasts
 import ./rules/collection { Collection, read_collection }
-import ./rules/places { Placed, first_place, shelf_from }
+import ./rules/places { Placed }
 import ./rules/round { Round }
 import ./rules/saved { SavedRound }
+import ./rules/shelf { Change, Shelf }
 
 // Records outlast a crash, and no tab's save can undo another's, since each has a key of its own.
 live records = storage.records<Placed>("shelf")
 
 // This copy of the shelf is for earlier versions of the page, which may add to it. It also stands
 // in for the records until they've been read, or if they can't be.
-live stored = storage.slot("ornaments", Collection {}, from_text: read_collection)
+live main_copy = storage.slot("ornaments", Collection {}, from_text: read_collection)
 
 // Earlier versions also put each ornament here, in case of a crash. This one only takes them out.
-live spare =
+live spare_copy =
   storage.slot("spare-ornaments", Collection {}, from_text: read_collection, area: :unsent)
 
 live shelf =
-  shelf_from(@records.all.values(), @spare.value.newest_first, @stored.value.newest_first)
+  Shelf(@records.all.values(), @spare_copy.value.newest_first, @main_copy.value.newest_first)
 
-live has_failed = @records.has_failed or @stored.has_failed or @spare.has_failed
+live has_failed = @records.has_failed or @main_copy.has_failed or @spare_copy.has_failed
 
-pub live ornaments = @shelf.map(placed => placed.ornament)
-pub live is_all_unreadable = @stored.is_unreadable or @spare.is_unreadable
+pub live ornaments = @shelf.shown.map(placed => placed.ornament)
+pub live is_all_unreadable = @main_copy.is_unreadable or @spare_copy.is_unreadable
 pub live may_lack_some = @records.is_unavailable
 
-pub live unreadable_count =
-  max(@records.unreadable.size, max(@stored.value.unreadable.size, @spare.value.unreadable.size))
+pub live unreadable_count = max(
+  @records.unreadable.size,
+  max(@main_copy.value.unreadable.size, @spare_copy.value.unreadable.size),
+)
 
 // After a save has failed, the shelf still shows the ornament, but Keep has to be tried again.
 pub fn is_kept(round: Round) -> Bool { not @has_failed and @ornaments.has(SavedRound.of(round)) }
@@ -40,12 +44,12 @@ pub action keep(round: Round) {
   if @records.is_loading {
     // Its place can't be known yet, so it has a likely one in case the page is left meanwhile.
     key = page.uuid()
-    @records.set(key, placed_first(ornament))
+    @records.set(key, @shelf.placed_first(ornament, Clock.now()))
     await until not @records.is_loading
     @records.remove(key)
   }
 
-  save(look_for(ornament) else placed_first(ornament))
+  store(reread_shelf().keep(ornament, Clock.now()))
   say_when_saved()
 }
 
@@ -62,36 +66,33 @@ pub action rub_out(ornament: SavedRound) {
   overlap if running
 
   await until not @records.is_loading
-  placed = look_for(ornament) else return
-  save(Placed { ..placed, is_rubbed_out: true })
+  before = reread_shelf()
+  placed = before.find(ornament) else return
+  store(before.rub_out(placed))
   if await toasts.show_with_button("The ornament is rubbed out.", "Put it back") {
-    if look_for(ornament) is none { save(placed) }
+    if reread_shelf().put_back(placed) is some(change) { store(change) }
   }
 }
 
-fn placed_first(ornament: SavedRound) -> Placed {
-  Placed { ornament, place: first_place(@records.all.values() + @shelf, Clock.now()) }
+// A change rewrites both copies, so it has to start from them as they are now. This tab may have
+// missed another's save, as it does while it's frozen.
+fn reread_shelf() -> Shelf {
+  @main_copy.read_again()
+  @spare_copy.read_again()
+  @shelf
 }
 
-// This comes before each save, which would otherwise drop what a tab has missed from the copies.
-fn look_for(ornament: SavedRound) -> Placed? {
-  @stored.read_again()
-  @spare.read_again()
-  @shelf.first_where(placed => placed.ornament == ornament)
+fn store(change: Change) {
+  replace_records(change.records)
+  @main_copy.change(it => it.newest_first = copy change.main_copy)
+  if not @main_copy.has_failed { @spare_copy.change(it => it.newest_first.clear()) }
 }
 
-// The ornaments that are only in a copy get records too, so that their places no longer shift.
-fn save(changed: Placed) {
-  recorded = Set.of(@records.all.values())
-  fresh = @shelf.filter(it => it.ornament != changed.ornament and not recorded.has(it)) + [changed]
-  replaced = Set.of(fresh.map(it => it.ornament))
+fn replace_records(fresh: [Placed]) {
+  replaced = Set.of(fresh.map(placed => placed.ornament))
   for key, record in @records.all {
     if replaced.has(record.ornament) { @records.remove(key) }
   }
 
   for placed in fresh { @records.set(page.uuid(), placed) }
-
-  shown = @ornaments.filter(other => other != changed.ornament or not changed.is_rubbed_out)
-  @stored.change(it => it.newest_first = copy shown)
-  if not @stored.has_failed { @spare.change(it => it.newest_first.clear()) }
 }

@@ -43,11 +43,11 @@ fn sort_out(entries: [RawJson]) -> Collection {
 }
 
 // The order that earlier versions show. The spare copy has the newest ornaments.
-pub fn ornaments_in(spare: [SavedRound], stored: [SavedRound]) -> List<SavedRound> {
+pub fn ornaments_in(spare_copy: [SavedRound], main_copy: [SavedRound]) -> List<SavedRound> {
   claim every ornament: SavedRound {
-    result.has(ornament) == (spare.has(ornament) or stored.has(ornament))
+    result.has(ornament) == (spare_copy.has(ornament) or main_copy.has(ornament))
   }
 
-  spared = Set.of(spare)
-  spare + stored.filter(ornament => not spared.has(ornament))
+  spared = Set.of(spare_copy)
+  spare_copy + main_copy.filter(ornament => not spared.has(ornament))
 }

@@ -13,7 +13,14 @@ fn Placed.outranks(self, other: Placed) -> Bool {
   @place > other.place or (@place == other.place and @is_rubbed_out)
 }
 
-fn latest_of(records: [Placed]) -> Map<SavedRound, Placed> {
+// Whether a record puts its ornament on the shelf. One that's rubbed out outranks itself.
+pub spec fn stands(record: Placed, records: [Placed]) -> Bool {
+  records.has(record) and every other in records {
+    other.ornament != record.ornament or not other.outranks(record)
+  }
+}
+
+pub fn latest_of(records: [Placed]) -> Map<SavedRound, Placed> {
   claim every ornament, found in result { found.ornament == ornament and records.has(found) }
   claim every record in records {
     result.get(record.ornament) is some(found) and (found == record or found.outranks(record))
@@ -37,9 +44,13 @@ pub fn first_place(taken: [Placed], now: Moment) -> Int {
   max(now.ms(), highest_place(taken) + 1)
 }
 
-// What the shelf shows. `stored` may be out of date, but `spare` has only what an earlier page has
-// kept, perhaps afresh.
-pub fn shelf_from(records: [Placed], spare: [SavedRound], stored: [SavedRound]) -> List<Placed> {
+// What the shelf shows. The main copy may be out of date, but the spare copy has only what an
+// earlier page has kept, perhaps afresh.
+pub fn shelf_from(
+  records: [Placed],
+  spare_copy: [SavedRound],
+  main_copy: [SavedRound],
+) -> List<Placed> {
   // Whatever the copies say, an ornament has its place until it's rubbed out or kept afresh.
   claim every kept in records {
     result.has(kept)
@@ -48,42 +59,49 @@ pub fn shelf_from(records: [Placed], spare: [SavedRound], stored: [SavedRound]) 
   }
 
   // What an earlier page stored is there, unless this one has rubbed it out.
-  claim every ornament in spare { result.any(shown => shown.ornament == ornament) }
-  claim every ornament in stored {
+  claim every ornament in spare_copy { result.any(shown => shown.ornament == ornament) }
+  claim every ornament in main_copy {
     result.any(shown => shown.ornament == ornament)
       or records.any(other => other.ornament == ornament and other.is_rubbed_out)
   }
 
   // Nothing else is, and a copy that's out of date brings back nothing that was rubbed out.
   claim every shown in result {
-    records.has(shown) or spare.has(shown.ornament) or stored.has(shown.ornament)
+    records.has(shown) or spare_copy.has(shown.ornament) or main_copy.has(shown.ornament)
   }
 
   claim every shown in result {
     every other in records {
-      if other.ornament == shown.ornament and not spare.has(shown.ornament) {
+      if other.ornament == shown.ornament and not spare_copy.has(shown.ornament) {
         records.has(shown) and not other.outranks(shown)
       }
     }
   }
 
+  // Each ornament is there just once, in the order of the places.
   claim every i in 1..result.size { result[i - 1].place >= result[i].place }
+  claim has_each_once(result) and is_in_order(result)
+  claim every shown in result { not shown.is_rubbed_out }
 
   latest = latest_of(records)
   recorded = latest.values().filter(record => not record.is_rubbed_out)
-  copied =
-    ornaments_in(spare, stored.filter(ornament => latest.get(ornament)?.is_rubbed_out != true))
+  copied = ornaments_in(
+    spare_copy,
+    main_copy.filter(ornament => latest.get(ornament)?.is_rubbed_out != true),
+  )
   unrecorded = unrecorded_in(copied, recorded, highest_place(records))
   prove every shown in recorded {
     latest.get(shown.ornament) == shown and not shown.is_rubbed_out
   }
 
+  prove has_each_once(latest.values())
+  prove has_each_once(recorded)
+  prove has_each_once(recorded + unrecorded)
   in_order(recorded + unrecorded)
 }
 
-// Each goes just ahead of the next in `copied`. One that's newer than all that are recorded also
-// goes ahead of `highest`, since the ornament there may yet be put back.
-fn unrecorded_in(copied: [SavedRound], recorded: [Placed], highest: Int) -> List<Placed> {
+// Gives a place to each ornament that's only in a copy, just ahead of the next older one there.
+fn unrecorded_in(copied: [SavedRound], recorded: [Placed], highest_taken: Int) -> List<Placed> {
   claim every ornament in copied {
     recorded.any(it => it.ornament == ornament) or result.any(it => it.ornament == ornament)
   }
@@ -92,26 +110,57 @@ fn unrecorded_in(copied: [SavedRound], recorded: [Placed], highest: Int) -> List
     copied.has(placed.ornament) and not recorded.any(it => it.ornament == placed.ornament)
   }
 
-  places = Map.of(recorded, it => (it.ornament, it.place))
-  front = highest_place(recorded)
+  claim has_each_once(result) and every placed in result { not placed.is_rubbed_out }
+
+  highest_shown = highest_place(recorded)
+  var places = Map.of(recorded, it => (it.ornament, it.place))
   var unrecorded = List<Placed>(), place = 0
+
+  // This goes from the oldest, and `place` is that of the one before.
   for ornament in reverse copied {
+    invariant every it in recorded { places.has(it.ornament) }
+    invariant every it in unrecorded {
+      copied.has(it.ornament) and not recorded.any(other => other.ornament == it.ornament)
+    }
+
     if places.get(ornament) is some(known) {
       place = known
-    } else {
-      place = 1 + if place == front { highest } else { place }
-      unrecorded.push(Placed { ornament, place })
+      continue
     }
+
+    // One that's newer than all that are shown also goes ahead of any that may yet be put back.
+    is_newest = place == highest_shown
+    place = if is_newest { highest_taken + 1 } else { place + 1 }
+    places[ornament] = place
+    unrecorded.push(Placed { ornament, place })
   }
 
   unrecorded
 }
 
+pub spec fn has_each_once(shelf: [Placed]) -> Bool {
+  every j in 0..shelf.size {
+    every i in 0..j { shelf[i].ornament != shelf[j].ornament }
+  }
+}
+
 // Two that were kept at the same instant may share a place, and every tab has to order them alike.
-fn in_order(shelf: [Placed]) -> List<Placed> {
+pub fn in_order(shelf: [Placed]) -> List<Placed> {
   claim every placed in shelf { result.has(placed) }
   claim every placed in result { shelf.has(placed) }
   claim every i in 1..result.size { result[i - 1].place >= result[i].place }
+  claim is_in_order(result)
+  claim if has_each_once(shelf) { has_each_once(result) }
 
   shelf.sorted_by(placed => (-placed.place, json.encode(placed.ornament)))
+}
+
+pub spec fn is_ahead(a: Placed, b: Placed) -> Bool {
+  a.place > b.place or (a.place == b.place and json.encode(a.ornament) < json.encode(b.ornament))
+}
+
+pub spec fn is_in_order(shelf: [Placed]) -> Bool {
+  every j in 0..shelf.size {
+    every i in 0..j { not is_ahead(shelf[j], shelf[i]) }
+  }
 }

@@ -1,18 +1,16 @@
 import random
-import ./samples { kept_ornaments }
+import ./samples { kept_ornaments, sample_ornament }
 
-fn sample(number: Int) -> SavedRound { json.decode<SavedRound>(kept_ornaments[number]) }
-
-fn kept(number: Int, place: Int) -> Placed { Placed { ornament: sample(number), place } }
+fn kept(number: Int, place: Int) -> Placed { Placed { ornament: sample_ornament(number), place } }
 
 fn rubbed_out(number: Int, place: Int) -> Placed {
   Placed { ..kept(number, place), is_rubbed_out: true }
 }
 
-fn copy_of(numbers: [Int]) -> List<SavedRound> { numbers.map(sample) }
+fn copy_of(numbers: [Int]) -> List<SavedRound> { numbers.map(sample_ornament) }
 
 fn numbers_on(shelf: [Placed]) -> List<Int> {
-  all = List.filled_by(kept_ornaments.size, sample)
+  all = List.filled_by(kept_ornaments.size, sample_ornament)
   shelf.map(it => all.find(it.ornament) else panic("it's a sample"))
 }
 

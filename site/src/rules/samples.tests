@@ -1,7 +1,9 @@
 // Knots and strokes for the other tests to use.
+import json
 import ./frame { Frame }
 import ./knot { Direction, Knot, Stroke }
 import ./lattice { Point }
+import ./saved { SavedRound }
 import ./symmetry { Symmetry }
 
 pub fn across(x: Int, y: Int) -> Stroke { Stroke { at: Point { x, y }, direction: :across } }
@@ -33,3 +35,7 @@ const half_played_file: [u8] = embed "kept/half-played.json"
 
 pub const first_win: Text = first_win_file.utf8_lossy()
 pub const half_played: Text = half_played_file.utf8_lossy()
+
+pub fn sample_ornament(number: Int) -> SavedRound {
+  json.decode<SavedRound>(kept_ornaments[number])
+}

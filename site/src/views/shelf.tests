@@ -345,6 +345,24 @@ test "an earlier page can write the stored shelf back exactly, and what it keeps
   expect titles(tab) == [corral, amulet, rug]
 }
 
+test "each change takes in what an earlier page kept while this tab wasn't listening" {
+  tab = open_tab("/")
+  for button in ["Keep", "Amulet", "Keep", "Corral"] { tab.click(button) }
+  rub_out(tab, rug)
+  (area, key) = each(copies)
+  tab.store(area, key, shelf_of(kept_ornaments[..1]), is_heard: false)
+  changes: List<(Text, List<Text>)> = [
+    ("Keep", [corral, amulet]),
+    (in_row(amulet, "Rub out"), []),
+    ("Put it back", [amulet, rug]),
+  ]
+  (button, others) = each(changes)
+  tab.press_in(button, "enter")
+  tab.reload()
+  expect titles(tab).has("Amulet, one mirror")
+  expect titles(tab).filter(title => title != "Amulet, one mirror") == others
+}
+
 test "a shelf that an earlier page left in two copies keeps its order through every change" {
   tab = open_tab("/")
   tab.store(:local, "ornaments", shelf_of(kept_ornaments[..2]))
