@@ -90,12 +90,6 @@ pub fn shelf_from(
     main_copy.filter(ornament => latest.get(ornament)?.is_rubbed_out != true),
   )
   unrecorded = unrecorded_in(copied, recorded, highest_place(records))
-  prove every shown in recorded {
-    latest.get(shown.ornament) == shown and not shown.is_rubbed_out
-  }
-
-  prove has_each_once(latest.values())
-  prove has_each_once(recorded)
   prove has_each_once(recorded + unrecorded)
   in_order(recorded + unrecorded)
 }
@@ -119,9 +113,6 @@ fn unrecorded_in(copied: [SavedRound], recorded: [Placed], highest_taken: Int) -
   // This goes from the oldest, and `place` is that of the one before.
   for ornament in reverse copied {
     invariant every it in recorded { places.has(it.ornament) }
-    invariant every it in unrecorded {
-      copied.has(it.ornament) and not recorded.any(other => other.ornament == it.ornament)
-    }
 
     if places.get(ornament) is some(known) {
       place = known

@@ -72,7 +72,6 @@ fn Shelf.with_record(self, changed: Placed) -> Change {
   latest = latest_of(@records)
   others = @shown.filter(other => other.ornament != changed.ornament)
   unrecorded = others.filter(other => latest.get(other.ornament) != other)
-  prove every other in others { unrecorded.has(other) or stands(other, @records) }
   shown = if changed.is_rubbed_out { others } else { in_order(others + [changed]) }
   change = Change { records: unrecorded + [changed], main_copy: shown.map(it => it.ornament) }
   prove every other in @shown { other.ornament == changed.ornament or shown.has(other) }

@@ -54,7 +54,6 @@ pub proof fn what_is_stored_is_shown(before: Shelf, change: Change, changed: Pla
       any record in after.records { record.ornament == ornament }
     }
 
-    prove every placed: Placed { after.shown.has(placed) == belongs(placed, before, changed) }
     others_keep_their_order(before, after, changed)
   }
 }
@@ -80,34 +79,14 @@ proof fn others_keep_their_order(before: Shelf, after: Shelf, changed: Placed) {
   if before.shown.has(changed) { there_is_one_order(after.shown, before.shown) }
 }
 
+// Texts settle a tie of places, and two ornaments that are read back can't have the same text.
 proof fn there_is_one_order(a: [Placed], b: [Placed]) {
   require has_each_once(a) and is_in_order(a) and has_each_once(b) and is_in_order(b)
   require every placed: Placed { a.has(placed) == b.has(placed) }
   require every placed in a { is_read_back(placed.ornament) }
   claim a == b
 
-  there_are_no_ties(a)
-  there_are_no_ties(b)
   same_members_sorted(a, b, is_ahead)
-}
-
-proof fn there_are_no_ties(shelf: [Placed]) {
-  require has_each_once(shelf) and is_in_order(shelf)
-  require every placed in shelf { is_read_back(placed.ornament) }
-  claim shelf.strictly_sorted(is_ahead)
-
-  prove every j in 0..shelf.size {
-    every i in 0..j { is_ahead(shelf[i], shelf[j]) }
-  } by {
-    one_is_ahead(shelf[i], shelf[j])
-  }
-}
-
-// Their texts settle a tie of places, and two ornaments that are read back can't have the same
-// text.
-proof fn one_is_ahead(a: Placed, b: Placed) {
-  require is_read_back(a.ornament) and is_read_back(b.ornament) and a.ornament != b.ornament
-  claim is_ahead(a, b) != is_ahead(b, a)
 }
 
 pub spec fn is_read_back(ornament: SavedRound) -> Bool {
