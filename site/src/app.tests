@@ -1,7 +1,10 @@
 // The page as a whole. Each part has its own tests, and playing.tests has the steps that they
 // share.
 import test_tabs { css, open_tab }
-import ./playing { attributes, bowing, lines_drawn, swipe, tally, winning_strokes }
+import ./playing {
+  attributes, bowing, captions, lines_drawn, speech, swipe, tally, tap, winning_strokes,
+}
+import ./rules/lattice { Point }
 
 with test_tabs
 
@@ -12,6 +15,23 @@ test "the page opens on a woven knot of seven lines" {
   // Ochre and white come first, and the five strays are four twins and one other.
   colors = attributes(tab, "#drawing-0 path", "stroke")
   expect colors[..2] == ["#e9a93f", "#f8f4e8"] and Set.of(colors).size == 4
+}
+
+test "the README's example goes as it says" {
+  tab = open_tab("/")
+  expect tally(tab) == "7 0 4" and speech(tab) == "Done! I did it in four strokes."
+  tap(tab, Point { x: -7, y: -7 })
+  for key in ["up", "right", "down", "a"] { tab.press(key) }
+  expect tally(tab) == "9 1 4"
+  for key in ["down", "right", "a"] { tab.press(key) }
+  expect tally(tab) == "5 2 4"
+  for key in ["down", "down", "down", "d"] { tab.press(key) }
+  expect tally(tab) == "1 3 4"
+  expect speech(tab) == "You took three, and I took four? My chalk was damp. Another!"
+  tab.click("Keep")
+  expect captions(tab) == ["Joined in 3 to her 4"]
+  tab.click("Export SVG")
+  expect tab.downloads().map(file => file.name) == ["camel-knot-rug-quarter-turn.svg"]
 }
 
 test "the page fits a phone, a tablet and a laptop, and the slate holds still during play" {
